@@ -1,0 +1,70 @@
+// Tiles, and the molds that they're cast from.
+
+// What crosses the middle of a tile's side.
+pub type Edge = blank | stem | stripe | beads | ribbon
+
+// The sides of a tile, in clockwise order.
+pub table Side | opposite: Side {
+  top          | :bottom
+  right        | :left
+  bottom       | :top
+  left         | :right
+}
+
+// A tile as it's set in the wall. Its picture follows from its edges, so equal tiles look the same.
+// A mold is named by one of the tiles that it casts.
+pub data Tile { top: Edge, right: Edge, bottom: Edge, left: Edge }
+
+pub const plain = Tile { top: :blank, right: :blank, bottom: :blank, left: :blank }
+
+pub fn Tile.edge(self, side: Side) -> Edge {
+  match side {
+    :top => @top
+    :right => @right
+    :bottom => @bottom
+    :left => @left
+  }
+}
+
+// The sides that have this edge, in clockwise order from the top.
+pub fn Tile.sides_with(self, edge: Edge) -> List<Side> {
+  Side.all.filter(side => @edge(side) == edge)
+}
+
+// The tile after a quarter turn clockwise.
+pub fn Tile.turned(self) -> Tile {
+  Tile { top: @left, right: @top, bottom: @right, left: @bottom }
+}
+
+// The tile after none, one, two and three quarter turns.
+pub fn Tile.turns(self) -> [Tile; 4] {
+  [self, @turned(), @turned().turned(), @turned().turned().turned()]
+}
+
+// The different tiles that these molds cast.
+pub fn tiles_from(molds: [Tile]) -> List<Tile> {
+  var tiles = List<Tile>()
+  for mold in molds {
+    for tile in mold.turns() { tiles.push_unique(tile) }
+  }
+
+  tiles
+}
+
+// Every mold whose edges are blank or among `chosen`. No two of them cast the same tile.
+pub fn possible_molds(chosen: [Edge]) -> List<Tile> {
+  edges = Edge.all.filter(edge => edge == :blank or chosen.has(edge))
+  var molds = List<Tile>()
+  for left in edges {
+    for bottom in edges {
+      for right in edges {
+        for top in edges {
+          mold = Tile { top, right, bottom, left }
+          if not mold.turns().any(turn => molds.has(turn)) { molds.push(mold) }
+        }
+      }
+    }
+  }
+
+  molds
+}

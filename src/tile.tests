@@ -1,0 +1,28 @@
+const bend = Tile { ..plain, top: :stem, right: :stem }
+
+test "a quarter turn is clockwise" {
+  expect bend.turned() == Tile { ..plain, right: :stem, bottom: :stem }
+  expect bend.turns()[3].sides_with(:stem) == [:top, :left]
+}
+
+test "four quarter turns change nothing" (tile: Tile) { expect tile.turns()[3].turned() == tile }
+
+test "a symmetric mold casts fewer different tiles" {
+  expect tiles_from([plain]).size == 1
+  expect tiles_from([Tile { ..plain, top: :stem, bottom: :stem }]).size == 2
+  expect tiles_from([bend]).size == 4
+}
+
+// These are the numbers of necklaces of four beads in one to five colors.
+test "each possible mold is listed once" {
+  expect possible_molds([]) == [plain]
+  expect possible_molds([:stem]).size == 6
+  expect possible_molds([:stem, :blank, :stripe, :stem]).size == 24
+  expect possible_molds([:stem, :stripe, :beads]).size == 70
+  expect possible_molds(Edge.all).size == 165
+}
+
+test "any tile has exactly one possible mold" (tile: Tile) {
+  molds = possible_molds([tile.top, tile.right, tile.bottom, tile.left])
+  expect molds.count(mold => mold.turns().has(tile)) == 1
+}
