@@ -1,0 +1,92 @@
+// Fills a wall in reading order, by narrowing the choices and backtracking from dead ends.
+import random { Rng }
+import ./choices { Choices }
+import ./tile { Tile }
+import ./wall { Grid, Patch, Wall }
+
+// A completed wall, and how easy it was to lay.
+pub data Layout {
+  wall: Wall,
+  freedom: F64,    // the mean over the cells of ln(the number of tiles to choose from)
+  dead_ends: Int,  // the number of choices that had to be taken back
+}
+
+// What's needed to return to a cell and try its next tile.
+data Step { mark: Size, option_count: Size, untried: List<Size> }
+
+// How many times each patch occurs in the part of the wall that's laid.
+type PatchCounts = Map<Patch, Int>
+
+// Enough dead ends for a set that's workable, and few enough to give up soon on one that isn't.
+pub fn usual_patience(grid: Grid) -> Int { 200 + grid.cell_count() / 2 }
+
+// Lays a wall with tiles from these molds. Returns none if that's impossible, or if it takes more
+// than `patience` dead ends.
+pub fn lay(grid: Grid, molds: [Tile], patience: Int, edit rng: Rng) -> Layout? {
+  claim if result is some(layout) { layout.wall.grid == grid and layout.wall.is_complete() }
+  claim if result is some(layout) {
+    every laid in layout.wall.tiles { molds.any(mold => mold.turns().has(laid)) }
+  }
+
+  tiles = tile.tiles_from(molds)
+  var choices = try Choices.start(grid, tiles)
+  var wall = Wall(grid), seen = PatchCounts(), steps = List<Step>(), dead_ends = 0
+  while not wall.is_complete() {
+    cell = wall.tiles.size
+    if steps.size == cell {
+      untried = options(wall, tiles, choices, seen, edit rng)
+      steps.push(Step { mark: choices.mark(), option_count: untried.size, untried })
+    }
+
+    if steps[cell].untried.pop() is some(index) {
+      next = tiles[index]
+      if wall.accepts(next) and choices.settle(cell, next) {
+        count_patch(edit seen, wall.patch_at(cell, next), 1)
+        wall.lay(next)
+        continue
+      }
+    } else {
+      // No tile works here, so the one before has to change. If there's none, all has been tried.
+      lifted = try wall.lift()
+      count_patch(edit seen, wall.patch_at(cell - 1, lifted), -1)
+      steps.truncate(cell)
+      choices.undo_to(steps[cell - 1].mark)
+    }
+
+    dead_ends += 1
+    if dead_ends > patience { return none }
+  }
+
+  freedom = steps.map(step => F64(step.option_count).ln()).sum() / F64(steps.size)
+  Layout { wall, freedom, dead_ends }
+}
+
+// The positions in `tiles` of those that the next cell allows. The last is the one to try first: it
+// makes the rarest patch, and ties are broken at random.
+fn options(
+  wall: Wall,
+  tiles: [Tile],
+  choices: Choices,
+  seen: PatchCounts,
+  edit rng: Rng,
+) -> List<Size> {
+  cell = wall.tiles.size
+  var allowed = List<(Int, Size)>()
+  for index, next in tiles {
+    if choices.allows(cell, next) {
+      allowed.push((times_seen(seen, wall.patch_at(cell, next)), index))
+    }
+  }
+
+  rng.shuffle(edit allowed)
+  allowed.sort_by(((times, _)) => -times)
+  allowed.map(((_, index)) => index)
+}
+
+fn times_seen(seen: PatchCounts, patch: Patch?) -> Int {
+  if patch is some(made) { seen.get(made) else 0 } else { 0 }
+}
+
+fn count_patch(edit seen: PatchCounts, patch: Patch?, change: Int) {
+  if patch is some(made) { seen.get_or_insert(made, 0) += change }
+}

@@ -1,0 +1,74 @@
+import ./helpers { is_sound, slow_repeats, tiles_of }
+
+type Short = Int where 1 <= it <= 3
+type Pick = Int where 0 <= it < 24
+
+// Whether the rest of the wall can be filled, by trying everything with no narrowing.
+fn can_fill(grid: Grid, tiles: [Tile], laid: List<Tile>) -> Bool {
+  cell = laid.size
+  if cell == grid.columns * grid.rows { return is_sound(grid, laid) }
+  tiles.any(next => {
+    next.left == (if cell % grid.columns == 0 { :blank } else { laid[cell - 1].right })
+      and next.top == (if cell < grid.columns { :blank } else { laid[cell - grid.columns].bottom })
+      and can_fill(grid, tiles, laid + [next])
+  })
+}
+
+// Checks a search with no limit against `can_fill`, and returns what it found.
+fn lay_and_compare(grid: Grid, molds: [Tile], seed: Int) -> Layout? {
+  var rng = random.new(seed)
+  found = lay(grid, molds, Int.max_value(), edit rng)
+  expect (found is not none) == can_fill(grid, tile.tiles_from(molds), [])
+  if found is some(layout) {
+    expect is_sound(grid, layout.wall.tiles)
+    expect layout.wall.tiles.all(laid => molds.any(mold => mold.turns().has(laid)))
+    expect layout.wall.repeats() == slow_repeats(layout.wall)
+  }
+
+  found
+}
+
+test "a layout is found just when there is one" (
+  columns: Short,
+  rows: Short,
+  picks: [Pick; 4],
+  seed: Int,
+) {
+  pool = tile.possible_molds([:stem, :stripe])
+  _ = lay_and_compare(Grid { columns, rows }, picks.map(pick => pool[pick]), seed)
+}
+
+test "backtracking gets out of dead ends" {
+  pool = tile.possible_molds([:stem, :stripe])
+  var rescued = 0
+  for index, first in pool {
+    for second in pool[..index] {
+      found =
+        lay_and_compare(Grid { columns: 4, rows: 3 }, tiles_of("s...") + [first, second], index)
+      if (found else panic("stubs pair up to fill an even wall")).dead_ends > 0 { rescued += 1 }
+    }
+  }
+
+  expect rescued > 0
+}
+
+test "backtracking shows that dominoes can't fill an odd wall" {
+  expect lay_and_compare(Grid { columns: 5, rows: 3 }, tiles_of("s..."), 1) is none
+}
+
+test "a hopeless search gives up" {
+  var rng = random.new(1)
+  grid = Grid { columns: 31, rows: 31 }
+  expect lay(grid, tiles_of("s..."), usual_patience(grid), edit rng) is none
+}
+
+test "no molds make no wall" {
+  expect lay_and_compare(Grid { columns: 1, rows: 1 }, [], 1) is none
+}
+
+test "patches that are already on the wall are avoided" {
+  // There are 4,096 patches of stems, so 361 drawn at random would have some 15 repeats or more.
+  var rng = random.new(each(0..5))
+  found = lay(Grid { columns: 20, rows: 20 }, tile.possible_molds([:stem]), 0, edit rng)
+  expect (found else panic("every tile is there")).wall.repeats() <= 2
+}
