@@ -1,0 +1,103 @@
+// Selects the molds. Sets are judged by laying a sample of the wall with them, and improved a mold
+// at a time.
+import random { Rng }
+import ./layout { Layout }
+import ./tile { Edge, Tile }
+import ./wall { Grid, Span, Wall }
+
+const climbs = 8
+const steps_per_climb = 600
+const sample_span = 12
+
+pub type Count = Int where it >= 1
+
+// What the ceramicist asks for. Blank edges are available whether or not `edges` has them.
+pub data Brief { grid: Grid, edges: List<Edge>, mold_limit: Count }
+
+// The chosen edges that aren't anywhere on this wall.
+pub fn Brief.missing_from(self, wall: Wall) -> List<Edge> {
+  @decorated_edges().filter(edge => sides_showing(wall, edge) == 0)
+}
+
+fn Brief.decorated_edges(self) -> List<Edge> {
+  Edge.all.filter(edge => edge != :blank and @edges.has(edge))
+}
+
+// Sets of molds to try on the whole wall, the most promising first. The last is the plain mold by
+// itself, which fills any wall.
+pub fn shortlist(brief: Brief, edit rng: Rng) -> List<List<Tile>> {
+  claim every molds in result { molds.size <= brief.mold_limit }
+
+  pool = tile.possible_molds(brief.edges)
+  var records: List<List<Tile>> = [[tile.plain]]
+  var best = trial(brief, [tile.plain], edit rng)
+  for _ in 0..climbs {
+    var molds = starting_set(pool, brief.mold_limit, edit rng), score = -F64.infinity()
+    for _ in 0..steps_per_climb {
+      changed = vary(molds, pool, brief.mold_limit, edit rng)
+      changed_score = trial(brief, changed, edit rng)
+      if changed_score < score { continue }
+      molds = changed
+      score = changed_score
+      if score > best {
+        best = score
+        records.push(molds)
+      }
+    }
+  }
+
+  records.reversed()
+}
+
+// The plain mold is in it so that a climb starts from a set that can fill the wall.
+fn starting_set(pool: [Tile], limit: Count, edit rng: Rng) -> List<Tile> {
+  var molds = rng.sample(pool, min(limit - 1, pool.size))
+  molds.push_unique(tile.plain)
+  molds
+}
+
+// Adds a mold, drops one, or swaps one for another.
+fn vary(take molds: List<Tile>, pool: [Tile], limit: Count, edit rng: Rng) -> List<Tile> {
+  if molds.size >= limit or (molds.size > 1 and rng.chance(0.5)) {
+    _ = molds.remove(rng.below(molds.size))
+  }
+
+  if rng.choice(pool) is some(mold) { molds.push_unique(mold) }
+  molds
+}
+
+// Scores a set by one sample. Higher is better.
+fn trial(brief: Brief, molds: [Tile], edit rng: Rng) -> F64 {
+  grid = Grid { columns: sample_of(brief.grid.columns), rows: sample_of(brief.grid.rows) }
+  sample =
+    layout.lay(grid, molds, layout.usual_patience(grid), edit rng) else return -F64.infinity()
+
+  cells = F64(grid.cell_count())
+  appeal(brief, sample.wall)
+    + sample.freedom
+    - 3.0 * F64(sample.wall.repeats()) / cells
+    - F64(sample.dead_ends) / cells
+}
+
+// A sample is odd or even as the wall is, because some sets only fill one or the other.
+fn sample_of(span: Span) -> Span {
+  if span <= sample_span { span } else { sample_span + span % 2 }
+}
+
+// How well a wall answers the brief, repeats aside. Higher is better, and the weights were set by
+// eye. Above all it should show each chosen edge, then each about as often, in paths that run on.
+pub fn appeal(brief: Brief, wall: Wall) -> F64 {
+  edges = brief.decorated_edges()
+  cells = F64(wall.tiles.size)
+  var score = 0.0
+  for edge in edges {
+    share = F64(sides_showing(wall, edge)) / (4.0 * cells)
+    loose_ends = wall.tiles.count(laid => laid.count_of(edge) == 1)
+    score += if share == 0.0 { -100.0 } else { share.ln() / F64(edges.size) }
+    score -= 1.5 * F64(loose_ends) / cells
+  }
+
+  score
+}
+
+fn sides_showing(wall: Wall, edge: Edge) -> Int { wall.tiles.sum(laid => laid.count_of(edge)) }

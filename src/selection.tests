@@ -1,0 +1,37 @@
+import ./helpers { wall_of }
+
+const square = Brief { grid: Grid { columns: 2, rows: 2 }, edges: [:stem, :stripe], mold_limit: 8 }
+
+test "every listed set is affordable and has only the chosen edges" {
+  brief = Brief { ..square, grid: Grid { columns: 4, rows: 3 }, mold_limit: each(1, 2, 8, 1000) }
+  var rng = random.new(1)
+  sets = shortlist(brief, edit rng)
+  expect sets.size > 1 and sets[sets.size - 1] == [tile.plain]
+  for molds in sets {
+    expect 1 <= molds.size <= brief.mold_limit
+    expect molds.all(mold => mold.count_of(:beads) == 0 and mold.count_of(:ribbon) == 0)
+  }
+}
+
+test "the first set fills the wall and shows each chosen edge" {
+  brief = Brief { ..square, grid: Grid { columns: 7, rows: 5 } }
+  var rng = random.new(1)
+  molds = shortlist(brief, edit rng)[0]
+  laid = layout.lay(brief.grid, molds, 10_000, edit rng) else panic("its sample was this wall")
+  expect brief.missing_from(laid.wall).is_empty()
+}
+
+test "a sample is odd or even as the wall is" (span: Span) {
+  expect sample_of(span) % 2 == span % 2 and sample_of(span) <= min(span, 13)
+}
+
+test "a wall with every chosen edge is preferred, and then one without loose ends" {
+  ring = wall_of(square.grid, ".ss. ..ss ss.. s..s")
+  dashes = wall_of(square.grid, ".s.. ...s .d.. ...d")
+  expect square.missing_from(ring) == [:stripe]
+  expect appeal(square, dashes) > appeal(square, ring)
+
+  stems_only = Brief { ..square, edges: [:stem] }
+  hook = wall_of(square.grid, ".ss. ..ss s... s...")
+  expect appeal(stems_only, ring) > appeal(stems_only, hook)
+}
