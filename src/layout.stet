@@ -25,7 +25,7 @@ pub fn usual_patience(grid: Grid) -> Int { 200 + grid.cell_count() / 2 }
 pub fn lay(grid: Grid, molds: [Tile], patience: Int, edit rng: Rng) -> Layout? {
   claim if result is some(layout) { layout.wall.grid == grid and layout.wall.is_complete() }
   claim if result is some(layout) {
-    every laid in layout.wall.tiles { molds.any(mold => mold.turns().has(laid)) }
+    every laid in layout.wall.tiles { molds.any(mold => mold.casts(laid)) }
   }
 
   tiles = tile.tiles_from(molds)

@@ -43,6 +43,9 @@ pub fn Tile.turns(self) -> [Tile; 4] {
   [self, @turned(), @turned().turned(), @turned().turned().turned()]
 }
 
+// Whether a tile from this mold can be turned to give `tile`.
+pub fn Tile.casts(self, tile: Tile) -> Bool { @turns().has(tile) }
+
 // The different tiles that these molds cast.
 pub fn tiles_from(molds: [Tile]) -> List<Tile> {
   var tiles = List<Tile>()
@@ -62,7 +65,7 @@ pub fn possible_molds(chosen: [Edge]) -> List<Tile> {
       for right in edges {
         for top in edges {
           mold = Tile { top, right, bottom, left }
-          if not mold.turns().any(turn => molds.has(turn)) { molds.push(mold) }
+          if not molds.any(listed => listed.casts(mold)) { molds.push(mold) }
         }
       }
     }

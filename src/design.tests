@@ -1,0 +1,79 @@
+import ./helpers { is_sound, slow_repeats, tiles_of, wall_of }
+import ./tile { Edge }
+
+type Short = Int where 1 <= it <= 5
+type FewMolds = Int where 1 <= it <= 10
+
+// Checks a design against the rules in NOTES.md.
+fn expect_rules(brief: Brief, made: Design) {
+  expect is_sound(brief.grid, made.wall.tiles)
+  expect made.castings.size <= brief.mold_limit
+
+  expect made.layouts.has(made.wall)
+  for other in made.layouts {
+    expect is_sound(brief.grid, other.tiles)
+    expect slow_repeats(made.wall) <= slow_repeats(other)
+  }
+
+  // Cast the tiles, and take them from the stock one by one.
+  var stock = made.castings.flat_map(casting => List.filled(casting.quantity, casting.mold))
+  for laid in made.wall.tiles {
+    _ = stock.remove(stock.find_where(cast => cast.turns().has(laid)) else panic("out of stock"))
+  }
+
+  expect stock.is_empty()
+  for casting in made.castings {
+    expect casting.quantity > 0
+    for turn in casting.mold.turns() { expect turn.top == :blank or brief.edges.has(turn.top) }
+  }
+}
+
+test "any brief gets a design that keeps the rules" (
+  columns: Short,
+  rows: Short,
+  edges: List<Edge>,
+  mold_limit: FewMolds,
+  seed: Int,
+) {
+  set_time_limit(120s)
+  brief = Brief { grid: Grid { columns, rows }, edges, mold_limit }
+  expect_rules(brief, create(brief, 4, seed))
+}
+
+test "eight molds lay a wall with both edges and no repeats" {
+  brief = Brief { grid: Grid { columns: 12, rows: 8 }, edges: [:stem, :stripe], mold_limit: 8 }
+  made = create(brief, 20, each(1, 2))
+  expect_rules(brief, made)
+  expect made.wall.repeats() == 0 and brief.missing_from(made.wall).is_empty()
+  expect made.layouts.size == 20
+}
+
+test "with too few molds to avoid repeats, the layout with the fewest is chosen" {
+  brief = Brief { grid: Grid { columns: 10, rows: 10 }, edges: [:stem], mold_limit: 2 }
+  made = create(brief, 20, 1)
+  expect_rules(brief, made)
+  expect made.layouts.any(other => other.repeats() > made.wall.repeats())
+}
+
+test "one mold can only fill an odd wall with plain tiles" {
+  brief = Brief { grid: Grid { columns: 3, rows: 3 }, edges: [:stem], mold_limit: 1 }
+  expect create(brief, 1, 1).castings == [Casting { mold: tile.plain, quantity: 9 }]
+}
+
+test "fewer repeats beat more appeal, and appeal settles a tie" {
+  brief = Brief { grid: Grid { columns: 4, rows: 2 }, edges: [:stem], mold_limit: 8 }
+  rings = wall_of(brief.grid, ".ss. ..ss .ss. ..ss  ss.. s..s ss.. s..s")
+  dashes = wall_of(brief.grid, ".s.. ...s ..s. ..s.  .s.. ...s s... s...")
+  ring_and_dash = wall_of(brief.grid, ".ss. ..ss .ss. ..ss  ss.. s..s s... s...")
+  expect selection.appeal(brief, rings) > selection.appeal(brief, dashes)
+  expect least_repetitive(brief, [rings, dashes]) == dashes
+  expect least_repetitive(brief, [dashes, ring_and_dash, rings]) == ring_and_dash
+  expect least_repetitive(brief, []) is none
+}
+
+test "a mold that the wall doesn't use isn't listed" {
+  ring = wall_of(Grid { columns: 3, rows: 2 }, ".ss. ..ss ....  ss.. s..s ....")
+  molds = tiles_of(".... s.s. ss..")
+  expect castings_for(ring, molds)
+    == [Casting { mold: molds[2], quantity: 4 }, Casting { mold: molds[0], quantity: 2 }]
+}
