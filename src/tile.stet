@@ -4,11 +4,11 @@
 pub type Edge = blank | stem | stripe | beads | ribbon
 
 // The sides of a tile, in clockwise order.
-pub table Side | opposite: Side {
-  top          | :bottom
-  right        | :left
-  bottom       | :top
-  left         | :right
+pub table Side | opposite: Side | clockwise: Side {
+  top          | :bottom        | :right
+  right        | :left          | :bottom
+  bottom       | :top           | :left
+  left         | :right         | :top
 }
 
 // A tile as it's set in the wall. Its picture follows from its edges, so equal tiles look the same.
