@@ -23,8 +23,10 @@ pub fn Curve.heading(self, t: F64) -> F64 {
   step.y.atan2(step.x)
 }
 
-// Points along the curve, close enough together to stand for it.
-pub fn Curve.samples(self) -> List<Point> { List.filled_by(33, i => @point(F64(i) / 32.0)) }
+// Points along the figure's curves, close enough together to stand for them.
+pub fn Figure.samples(self) -> List<Point> {
+  @curves.flat_map(curve => List.filled_by(33, i => curve.point(F64(i) / 32.0)))
+}
 
 // Each shape starts at the top, and has three more points for each of its curves.
 type Shape = [(F64, F64)]

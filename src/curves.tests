@@ -40,7 +40,7 @@ test "a curve only stops at a side, at a tip or where the next begins" {
 
 test "curves stay well inside the tile, except at the middle of a side" {
   for drawn in every_tile().flat_map(one => figures(one)) {
-    for point in drawn.curves.flat_map(curve => curve.samples()) {
+    for point in drawn.samples() {
       far = max(point.x.abs(), point.y.abs())
       expect far <= 50.0 and (far < 40.0 or min(point.x.abs(), point.y.abs()) < 3.0)
     }
@@ -50,7 +50,7 @@ test "curves stay well inside the tile, except at the middle of a side" {
 test "figures keep apart, unless they cross from side to opposite side" {
   for mold in tile.possible_molds(Edge.all) {
     if mold.top == mold.bottom and mold.left == mold.right { continue }
-    points = figures(mold).map(drawn => drawn.curves.flat_map(curve => curve.samples()))
+    points = figures(mold).map(drawn => drawn.samples())
     for index, own in points {
       for other in points[..index] { expect own.all(a => other.all(b => (a - b).length() > 20.0)) }
     }
