@@ -1,0 +1,147 @@
+// The SVG sheet: the wall, the molds with their quantities, and a plan to set the tiles by.
+import markup
+import ./design { Casting, Design }
+import ./glaze
+import ./tile { Side, Tile }
+import ./wall { Grid, Wall }
+
+const margin = 60
+const content_width = 1200
+const molds_per_row = 8
+const mold_pitch = 154
+const mold_row_height = 200
+const heading_height = 100
+
+const paper = "#fffdf8"
+const ink = "#33302a"
+const faint_ink = "#7a7365"
+
+// A part of the sheet, which is drawn from (0, 0) below its heading.
+data Section { heading: Text, caption: Text, height: Int, body: Html }
+
+// Which mold a tile is from, counting from 1, and where the top of that mold has to point.
+data Placement { mold_number: Int, top_points: Side }
+
+pub fn svg(design: Design) -> Text {
+  var parts = List<Html>(), y = 20
+  for section in [wall_section(design), mold_section(design), plan_section(design)] {
+    parts.push("""
+      <text x="{margin}" y="{y + 52}" font-size="28">{section.heading}</text>
+      <text x="{margin}" y="{y + 80}" font-size="17" fill="{faint_ink}">{section.caption}</text>
+      <g transform="translate({margin} {y + heading_height})">
+      {section.body}</g>
+
+      """)
+
+    y += heading_height + section.height
+  }
+
+  var definitions = List<Html>()
+  for index, casting in design.castings {
+    definitions.push("<g id=\"mold-{index + 1}\">{glaze.paint(casting.mold)}</g>\n")
+  }
+
+  width = content_width + 2 * margin
+  height = y + margin
+  sheet: Html = """
+    <svg xmlns="http://www.w3.org/2000/svg" viewBox="0 0 {width} {height}" font-family="Georgia, serif" fill="{ink}">
+    <title>A few tiles, endless paths</title>
+    <defs>
+    {definitions}<g id="plan-cell"><rect x="-50" y="-50" width="100" height="100" fill="none" stroke="#c9c1ae" stroke-width="2"/><path d="M0,-46 L13,-30 H-13Z" fill="#b8482f"/></g>
+    </defs>
+    <rect width="{width}" height="{height}" fill="{paper}"/>
+    {parts}</svg>
+
+    """
+
+  sheet.xml()
+}
+
+// One line about the whole design.
+pub fn summary(design: Design) -> Text {
+  grid = design.wall.grid
+  molds = design.castings.size.with_noun("mold", "molds")
+  repeats = design.wall.repeats().with_commas()
+  patches = design.wall.patches().size.with_commas()
+  layouts = design.layouts.size.with_noun("completed layout", "completed layouts")
+  "{grid.columns} by {grid.rows} tiles from {molds}. "
+    + "Repeated two-by-two patches: {repeats} of {patches}, the fewest in {layouts}."
+}
+
+fn wall_section(design: Design) -> Section {
+  (height, body) = draw_cells(design, 100, (x, y, placement) => """
+    <use href="#mold-{placement.mold_number}" transform="{transform(x, y, placement)}"/>
+
+    """)
+
+  Section { heading: "The wall", caption: summary(design), height, body }
+}
+
+fn plan_section(design: Design) -> Section {
+  (height, body) = draw_cells(design, 60, (x, y, placement) => """
+    <use href="#plan-cell" transform="{transform(x, y, placement)}"/><text x="{x}" y="{y + 13}" font-size="40" text-anchor="middle">{placement.mold_number}</text>
+
+    """)
+
+  caption = "Each square gives a mold's number. Turn the tile so that its top, as drawn above, "
+    + "is at the red mark."
+  Section { heading: "The setting plan", caption, height, body }
+}
+
+fn mold_section(design: Design) -> Section {
+  var cards = List<Html>()
+  for index, casting in design.castings {
+    x = index % molds_per_row * mold_pitch + 60
+    y = index / molds_per_row * mold_row_height + 60
+    cards.push("""
+      <use href="#mold-{index + 1}" transform="translate({x} {y}) scale(1.2)"/>
+      <text x="{x}" y="{y + 86}" font-size="16" text-anchor="middle" fill="{faint_ink}">Mold {index + 1}</text>
+      <text x="{x}" y="{y + 112}" font-size="21" text-anchor="middle">Cast {casting.quantity.with_commas()}</text>
+
+      """)
+  }
+
+  total = design.castings.sum(casting => casting.quantity)
+  Section {
+    heading: "The molds",
+    caption: "Cast {total.with_noun("tile", "tiles")} in all. That allows none for breakage.",
+    height: design.castings.size.ceil_div(molds_per_row) * mold_row_height - 20,
+    body: Html.join(cards),
+  }
+}
+
+// Draws each cell, given its center in tile units, and returns the height that they all take. A
+// cell is `cell_size` wide on the sheet, or less if the wall wouldn't fit across it.
+fn draw_cells(
+  design: Design,
+  cell_size: Int,
+  draw: fn(Int, Int, Placement) -> Html,
+) -> (Int, Html) {
+  grid = design.wall.grid
+  var cells = List<Html>()
+  for row in 0..grid.rows {
+    for column in 0..grid.columns {
+      placement = placement_of(design.wall.at(column, row), design.castings)
+      cells.push(draw(100 * column + 50, 100 * row + 50, placement))
+    }
+  }
+
+  width = min(cell_size * grid.columns, content_width)
+  scale = F64(width) / F64(100 * grid.columns)
+  body: Html = "<g transform=\"scale({scale})\">\n{cells}</g>"
+  ((width * grid.rows).ceil_div(grid.columns), body)
+}
+
+fn placement_of(laid: Tile, castings: [Casting]) -> Placement {
+  for index, casting in castings {
+    if casting.mold.turns().find(laid) is some(quarters) {
+      return Placement { mold_number: index + 1, top_points: Side.all[quarters] }
+    }
+  }
+
+  panic("every tile on the wall is from one of the castings")
+}
+
+fn transform(x: Int, y: Int, placement: Placement) -> Text {
+  "translate({x} {y}) rotate({90 * Int(placement.top_points)})"
+}
