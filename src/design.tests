@@ -48,6 +48,13 @@ test "eight molds lay a wall with both edges and no repeats" {
   expect made.layouts.size == 20
 }
 
+test "a wall that's larger than the sample still has few repeats" {
+  brief = Brief { grid: Grid { columns: 30, rows: 20 }, edges: [:stem], mold_limit: 8 }
+  made = create(brief, 8, 1)
+  expect_rules(brief, made)
+  expect made.wall.repeats() <= 5
+}
+
 test "with too few molds to avoid repeats, the layout with the fewest is chosen" {
   brief = Brief { grid: Grid { columns: 10, rows: 10 }, edges: [:stem], mold_limit: 2 }
   made = create(brief, 20, 1)
@@ -61,13 +68,13 @@ test "one mold can only fill an odd wall with plain tiles" {
 }
 
 test "fewer repeats beat more appeal, and appeal settles a tie" {
-  brief = Brief { grid: Grid { columns: 4, rows: 2 }, edges: [:stem], mold_limit: 8 }
-  rings = wall_of(brief.grid, ".ss. ..ss .ss. ..ss  ss.. s..s ss.. s..s")
-  dashes = wall_of(brief.grid, ".s.. ...s ..s. ..s.  .s.. ...s s... s...")
-  ring_and_dash = wall_of(brief.grid, ".ss. ..ss .ss. ..ss  ss.. s..s s... s...")
-  expect selection.appeal(brief, rings) > selection.appeal(brief, dashes)
-  expect least_repetitive(brief, [rings, dashes]) == dashes
-  expect least_repetitive(brief, [dashes, ring_and_dash, rings]) == ring_and_dash
+  brief = Brief { grid: Grid { columns: 5, rows: 2 }, edges: [:stem], mold_limit: 8 }
+  loop_with_repeat = wall_of(brief.grid, ".ss. .s.s .s.s .s.s ..ss  ss.. .s.s .s.s .s.s s..s")
+  dashes = wall_of(brief.grid, ".s.. ...s ..s. ..s. ....  .s.. ...s s... s... ....")
+  loop_and_dash = wall_of(brief.grid, ".ss. .s.s .s.s ..ss ..s.  ss.. .s.s .s.s s..s s...")
+  expect selection.appeal(brief, loop_with_repeat) > selection.appeal(brief, dashes)
+  expect least_repetitive(brief, [loop_with_repeat, dashes]) == dashes
+  expect least_repetitive(brief, [dashes, loop_and_dash, loop_with_repeat]) == loop_and_dash
   expect least_repetitive(brief, []) is none
 }
 

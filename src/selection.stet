@@ -3,11 +3,11 @@
 import random { Rng }
 import ./layout { Layout }
 import ./tile { Edge, Tile }
-import ./wall { Grid, Span, Wall }
+import ./wall { Grid, Patch, Span, Wall }
 
 const climbs = 8
 const steps_per_climb = 600
-const sample_span = 12
+const sample_span = 20
 
 pub type Count = Int where it >= 1
 
@@ -75,7 +75,7 @@ fn trial(brief: Brief, molds: [Tile], edit rng: Rng) -> F64 {
   cells = F64(grid.cell_count())
   appeal(brief, sample.wall)
     + sample.freedom
-    - 3.0 * F64(sample.wall.repeats()) / cells
+    - 8.0 * F64(sample.wall.repeats()) / cells
     - F64(sample.dead_ends) / cells
 }
 
@@ -94,10 +94,21 @@ pub fn appeal(brief: Brief, wall: Wall) -> F64 {
     share = F64(sides_showing(wall, edge)) / (4.0 * cells)
     loose_ends = wall.tiles.count(laid => laid.count_of(edge) == 1)
     score += if share == 0.0 { -100.0 } else { share.ln() / F64(edges.size) }
-    score -= 1.5 * F64(loose_ends) / cells
+    score -= 0.9 * F64(loose_ends) / cells
   }
 
-  score
+  score - 2.0 * F64(wall.patches().count(patch => is_ring(patch))) / cells
+}
+
+// Whether one type of edge runs around the middle of the patch. The eye picks out such rings even
+// where the tiles that make them differ.
+fn is_ring(patch: Patch) -> Bool {
+  [top_left, _, _, bottom_right] = patch
+  edge = top_left.right
+  edge != :blank
+    and top_left.bottom == edge
+    and bottom_right.top == edge
+    and bottom_right.left == edge
 }
 
 fn sides_showing(wall: Wall, edge: Edge) -> Int { wall.tiles.sum(laid => laid.count_of(edge)) }

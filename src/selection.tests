@@ -22,7 +22,7 @@ test "the first set fills the wall and shows each chosen edge" {
 }
 
 test "a sample is odd or even as the wall is" (span: Span) {
-  expect sample_of(span) % 2 == span % 2 and sample_of(span) <= min(span, 13)
+  expect sample_of(span) % 2 == span % 2 and sample_of(span) <= min(span, 21)
 }
 
 test "a wall with every chosen edge is preferred, and then one without loose ends" {
@@ -31,7 +31,15 @@ test "a wall with every chosen edge is preferred, and then one without loose end
   expect square.missing_from(ring) == [:stripe]
   expect appeal(square, dashes) > appeal(square, ring)
 
-  stems_only = Brief { ..square, edges: [:stem] }
-  hook = wall_of(square.grid, ".ss. ..ss s... s...")
-  expect appeal(stems_only, ring) > appeal(stems_only, hook)
+  // Both of these have six joints of stem, and no small ring.
+  stems_only = Brief { ..square, grid: Grid { columns: 4, rows: 2 }, edges: [:stem] }
+  circuit = wall_of(stems_only.grid, ".ss. .s.s ..ss ....  ss.. .s.s s..s ....")
+  hook = wall_of(stems_only.grid, ".ss. .s.s .s.s ...s  ss.. .s.s ...s ....")
+  expect appeal(stems_only, circuit) > appeal(stems_only, hook)
+}
+
+test "a small ring is one type of edge on all four joints of a patch" {
+  expect is_ring(wall_of(square.grid, ".ss. ..ss ss.. s..s").patches()[0])
+  expect not is_ring(wall_of(square.grid, ".ss. ..ds ss.. d..s").patches()[0])
+  expect not is_ring([tile.plain; 4])
 }
