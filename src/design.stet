@@ -1,6 +1,6 @@
 // Turns a brief into a finished wall and the quantities to cast.
 import random { Rng }
-import ./layout
+import ./layout { is_laid_from }
 import ./selection { Brief, Count }
 import ./tile { Tile }
 import ./wall { Grid, Wall }
@@ -12,6 +12,17 @@ pub data Design { wall: Wall, castings: List<Casting>, layouts: List<Wall> }
 
 // Selects molds, and tries that many times to lay the wall with them.
 pub fn create(brief: Brief, tries: Count, seed: Int) -> Design {
+  // A Wall's own claims then say that its joints match and its border is blank.
+  claim is_laid_from(result.wall, brief.grid, result.castings.map(casting => casting.mold))
+  claim result.castings.size <= brief.mold_limit
+  claim every casting in result.castings {
+    casting.quantity > 0
+      and casting.quantity == result.wall.tiles.count(laid => casting.mold.casts(laid))
+  }
+
+  claim result.layouts.has(result.wall)
+  claim every other in result.layouts { result.wall.repeats() <= other.repeats() }
+
   var rng = random.new(seed)
   for molds in selection.shortlist(brief, edit rng) {
     layouts = completed_layouts(brief.grid, molds, tries, edit rng)
@@ -23,6 +34,8 @@ pub fn create(brief: Brief, tries: Count, seed: Int) -> Design {
 }
 
 fn completed_layouts(grid: Grid, molds: [Tile], tries: Count, edit rng: Rng) -> List<Wall> {
+  claim every wall in result { is_laid_from(wall, grid, molds) }
+
   var walls = List<Wall>()
   for _ in 0..tries {
     if layout.lay(grid, molds, layout.usual_patience(grid), edit rng) is some(completed) {
@@ -35,23 +48,26 @@ fn completed_layouts(grid: Grid, molds: [Tile], tries: Count, edit rng: Rng) -> 
 
 // The wall with the fewest repeats. Appeal only settles a tie.
 fn least_repetitive(brief: Brief, walls: [Wall]) -> Wall? {
-  repeats = walls.map(wall => wall.repeats())
-  fewest = try repeats.min()
-  var chosen: Wall? = none, chosen_appeal = 0.0
-  for index, wall in walls {
-    if repeats[index] != fewest { continue }
-    appeal = selection.appeal(brief, wall)
-    if chosen is none or appeal > chosen_appeal {
-      chosen = wall
-      chosen_appeal = appeal
-    }
+  claim (result is none) == walls.is_empty()
+  claim if result is some(wall) {
+    walls.has(wall) and every other in walls { wall.repeats() <= other.repeats() }
   }
 
-  chosen
+  fewest = try walls.map(wall => wall.repeats()).min()
+  walls.filter(wall => wall.repeats() == fewest).max_by(wall => selection.appeal(brief, wall))
 }
 
 // The molds that the wall uses, with the number of its tiles that each casts.
 fn castings_for(wall: Wall, molds: [Tile]) -> List<Casting> {
+  claim result.size <= molds.size
+  claim every casting in result {
+    casting.quantity > 0 and casting.quantity == wall.tiles.count(laid => casting.mold.casts(laid))
+  }
+
+  claim every mold in molds {
+    if wall.tiles.any(laid => mold.casts(laid)) { result.any(casting => casting.mold == mold) }
+  }
+
   molds
     .map(mold => Casting { mold, quantity: wall.tiles.count(laid => mold.casts(laid)) })
     .filter(casting => casting.quantity > 0)

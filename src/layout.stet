@@ -20,13 +20,17 @@ type PatchCounts = Map<Patch, Int>
 // Enough dead ends for a set that's workable, and few enough to give up soon on one that isn't.
 pub fn usual_patience(grid: Grid) -> Int { 200 + grid.cell_count() / 2 }
 
+// Whether the wall fills this grid, with nothing but tiles from these molds.
+pub spec fn is_laid_from(wall: Wall, grid: Grid, molds: [Tile]) -> Bool {
+  wall.grid == grid and wall.is_complete() and every laid in wall.tiles {
+    any mold in molds { mold.casts(laid) }
+  }
+}
+
 // Lays a wall with tiles from these molds. Returns none if that's impossible, or if it takes more
 // than `patience` dead ends.
 pub fn lay(grid: Grid, molds: [Tile], patience: Int, edit rng: Rng) -> Layout? {
-  claim if result is some(layout) { layout.wall.grid == grid and layout.wall.is_complete() }
-  claim if result is some(layout) {
-    every laid in layout.wall.tiles { molds.any(mold => mold.casts(laid)) }
-  }
+  claim if result is some(layout) { is_laid_from(layout.wall, grid, molds) }
 
   tiles = tile.tiles_from(molds)
   var choices = try Choices.start(grid, tiles)

@@ -48,6 +48,10 @@ pub fn Tile.casts(self, tile: Tile) -> Bool { @turns().has(tile) }
 
 // The different tiles that these molds cast.
 pub fn tiles_from(molds: [Tile]) -> List<Tile> {
+  claim every tile in result {
+    any mold in molds { mold.casts(tile) }
+  }
+
   var tiles = List<Tile>()
   for mold in molds {
     for tile in mold.turns() { tiles.push_unique(tile) }
