@@ -20,6 +20,12 @@ pub fn create(brief: Brief, tries: Count, seed: Int) -> Design {
       and casting.quantity == result.wall.tiles.count(laid => casting.mold.casts(laid))
   }
 
+  // No tile is counted under two molds, and none has an edge that she didn't choose.
+  claim every laid in result.wall.tiles {
+    result.castings.count(casting => casting.mold.casts(laid)) == 1
+      and tile.has_only(laid, brief.edges)
+  }
+
   claim result.layouts.has(result.wall)
   claim every other in result.layouts { result.wall.repeats() <= other.repeats() }
 
@@ -60,6 +66,10 @@ fn least_repetitive(brief: Brief, walls: [Wall]) -> Wall? {
 // The molds that the wall uses, with the number of its tiles that each casts.
 fn castings_for(wall: Wall, molds: [Tile]) -> List<Casting> {
   claim result.size <= molds.size
+  claim every laid in wall.tiles {
+    result.count(casting => casting.mold.casts(laid)) == molds.count(mold => mold.casts(laid))
+  }
+
   claim every casting in result {
     casting.quantity > 0 and casting.quantity == wall.tiles.count(laid => casting.mold.casts(laid))
   }

@@ -23,18 +23,29 @@ fn Brief.decorated_edges(self) -> List<Edge> {
   Edge.all.filter(edge => edge != :blank and @edges.has(edge))
 }
 
+// Whether she can afford these molds, they're all different, and they have only her edges.
+pub spec fn is_allowed(molds: [Tile], brief: Brief) -> Bool {
+  molds.size <= brief.mold_limit
+    and tile.are_distinct(molds)
+    and every mold in molds { tile.has_only(mold, brief.edges) }
+}
+
 // Sets of molds to try on the whole wall, the most promising first. The last is the plain mold by
 // itself, which fills any wall.
 pub fn shortlist(brief: Brief, edit rng: Rng) -> List<List<Tile>> {
-  claim every molds in result { molds.size <= brief.mold_limit }
+  claim every molds in result { is_allowed(molds, brief) }
 
   pool = tile.possible_molds(brief.edges)
   var records: List<List<Tile>> = [[tile.plain]]
   var best = trial(brief, [tile.plain], edit rng)
   for _ in 0..climbs {
-    var molds = starting_set(pool, brief.mold_limit, edit rng), score = -F64.infinity()
+    invariant every listed in records { is_allowed(listed, brief) }
+
+    var molds = starting_set(pool, brief, edit rng), score = -F64.infinity()
     for _ in 0..steps_per_climb {
-      changed = vary(molds, pool, brief.mold_limit, edit rng)
+      invariant is_allowed(molds, brief) and every listed in records { is_allowed(listed, brief) }
+
+      changed = vary(molds, pool, brief, edit rng)
       changed_score = trial(brief, changed, edit rng)
       if changed_score < score { continue }
       molds = changed
@@ -50,20 +61,32 @@ pub fn shortlist(brief: Brief, edit rng: Rng) -> List<List<Tile>> {
 }
 
 // The plain mold is in it so that a climb starts from a set that can fill the wall.
-fn starting_set(pool: [Tile], limit: Count, edit rng: Rng) -> List<Tile> {
-  var molds = rng.sample(pool, min(limit - 1, pool.size))
-  molds.push_unique(tile.plain)
+fn starting_set(pool: [Tile], brief: Brief, edit rng: Rng) -> List<Tile> {
+  proved require every mold in pool { tile.has_only(mold, brief.edges) }
+  claim is_allowed(result, brief)
+
+  var molds: List<Tile> = [tile.plain]
+  for _ in 1..min(brief.mold_limit, pool.size) { add_any(edit molds, pool, edit rng) }
   molds
 }
 
 // Adds a mold, drops one, or swaps one for another.
-fn vary(take molds: List<Tile>, pool: [Tile], limit: Count, edit rng: Rng) -> List<Tile> {
-  if molds.size >= limit or (molds.size > 1 and rng.chance(0.5)) {
+fn vary(take molds: List<Tile>, pool: [Tile], brief: Brief, edit rng: Rng) -> List<Tile> {
+  proved require every mold in pool { tile.has_only(mold, brief.edges) }
+  proved require is_allowed(molds, brief)
+  claim is_allowed(result, brief)
+
+  if molds.size >= brief.mold_limit or (molds.size > 1 and rng.chance(0.5)) {
     _ = molds.remove(rng.below(molds.size))
   }
 
-  if rng.choice(pool) is some(mold) { molds.push_unique(mold) }
+  add_any(edit molds, pool, edit rng)
   molds
+}
+
+// Draws a mold from the pool, and adds it if it's new.
+fn add_any(edit molds: List<Tile>, pool: [Tile], edit rng: Rng) {
+  tile.add_mold(edit molds, pool[rng.below(pool.size)])
 }
 
 // Scores a set by one sample. Higher is better.

@@ -44,7 +44,17 @@ pub fn Tile.turns(self) -> [Tile; 4] {
 }
 
 // Whether a tile from this mold can be turned to give `tile`.
-pub fn Tile.casts(self, tile: Tile) -> Bool { @turns().has(tile) }
+pub fn Tile.casts(self, tile: Tile) -> Bool {
+  // Read clockwise, it has the same edges from some side on. So a mirror image doesn't count.
+  claim result == any side: Side {
+    tile.top == @edge(side)
+      and tile.right == @edge(side.clockwise)
+      and tile.bottom == @edge(side.opposite)
+      and tile.left == @edge(side.opposite.clockwise)
+  }
+
+  @turns().has(tile)
+}
 
 // The different tiles that these molds cast.
 pub fn tiles_from(molds: [Tile]) -> List<Tile> {
@@ -60,17 +70,37 @@ pub fn tiles_from(molds: [Tile]) -> List<Tile> {
   tiles
 }
 
+// Whether no tile can come from two of these molds.
+pub spec fn are_distinct(molds: [Tile]) -> Bool {
+  every tile: Tile { molds.count(mold => mold.casts(tile)) <= 1 }
+}
+
+// Adds a mold, unless one of the others already casts its tiles.
+pub fn add_mold(edit molds: List<Tile>, mold: Tile) {
+  claim molds == old molds or molds == old molds + [mold]
+  claim if are_distinct(old molds) { are_distinct(molds) }
+
+  if not molds.any(listed => listed.casts(mold)) { molds.push(mold) }
+}
+
+// Whether each edge of the tile is blank or among `chosen`.
+pub spec fn has_only(tile: Tile, chosen: [Edge]) -> Bool {
+  (tile.top == :blank or chosen.has(tile.top))
+    and (tile.right == :blank or chosen.has(tile.right))
+    and (tile.bottom == :blank or chosen.has(tile.bottom))
+    and (tile.left == :blank or chosen.has(tile.left))
+}
+
 // Every mold whose edges are blank or among `chosen`. No two of them cast the same tile.
 pub fn possible_molds(chosen: [Edge]) -> List<Tile> {
+  claim every mold in result { has_only(mold, chosen) }
+
   edges = Edge.all.filter(edge => edge == :blank or chosen.has(edge))
   var molds = List<Tile>()
   for left in edges {
     for bottom in edges {
       for right in edges {
-        for top in edges {
-          mold = Tile { top, right, bottom, left }
-          if not molds.any(listed => listed.casts(mold)) { molds.push(mold) }
-        }
+        for top in edges { add_mold(edit molds, Tile { top, right, bottom, left }) }
       }
     }
   }

@@ -27,6 +27,9 @@ pub type Wall { pub readonly grid: Grid, pub readonly tiles: List<Tile> }
 
 // Whether `tile` agrees with the outside of the wall, and with the tiles that come before `cell`.
 fn fits(grid: Grid, tiles: [Tile], cell: Size, tile: Tile) -> Bool {
+  proved require cell <= tiles.size
+  claim never panics
+
   column = cell % grid.columns
   row = cell / grid.columns
   tile.top == (if cell < grid.columns { :blank } else { tiles[cell - grid.columns].bottom })
@@ -88,6 +91,22 @@ pub fn Wall.patches(self) -> List<Patch> {
 
 // The number of patches that are the same as an earlier one.
 pub fn Wall.repeats(self) -> Size {
+  claim result == repeats_in(@patches())
+
   patches = @patches()
-  patches.size - Set.of(patches).size
+  var seen = Set<Patch>(), repeats = 0
+  for index, patch in patches {
+    invariant repeats == repeats_in(patches[..index])
+    invariant every other: Patch { seen.has(other) == patches[..index].has(other) }
+
+    if not seen.add(patch) { repeats += 1 }
+  }
+
+  repeats
+}
+
+spec fn repeats_in(patches: [Patch]) -> Int {
+  last = patches.last() else return 0
+  earlier = patches[..patches.size - 1]
+  repeats_in(earlier) + if earlier.has(last) { 1 } else { 0 }
 }
