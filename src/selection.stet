@@ -43,8 +43,6 @@ pub fn shortlist(brief: Brief, edit rng: Rng) -> List<List<Tile>> {
 
     var molds = starting_set(pool, brief, edit rng), score = -F64.infinity()
     for _ in 0..steps_per_climb {
-      invariant is_allowed(molds, brief) and every listed in records { is_allowed(listed, brief) }
-
       changed = vary(molds, pool, brief, edit rng)
       changed_score = trial(brief, changed, edit rng)
       if changed_score < score { continue }

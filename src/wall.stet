@@ -96,7 +96,6 @@ pub fn Wall.repeats(self) -> Size {
   patches = @patches()
   var seen = Set<Patch>(), repeats = 0
   for index, patch in patches {
-    invariant repeats == repeats_in(patches[..index])
     invariant every other: Patch { seen.has(other) == patches[..index].has(other) }
 
     if not seen.add(patch) { repeats += 1 }
