@@ -17,3 +17,19 @@
    over, and no mold made for nothing.
 6. No edge type appears that I didn't choose, apart from blank.
 7. What's drawn is the wall that was laid, and its curves meet at every joint.
+
+## Other rules
+- A tile's curves follow from its four edges, so no two molds have the same edges.
+- A repeat is decided by the four tiles alone. A shape that recurs on other tiles isn't one, though
+  small closed rings count against a set.
+- If layouts tie on repeats, the one that shows the chosen edges most evenly and fully, with the
+  fewest loose ends and small rings, is chosen.
+- The same options always give the same sheet.
+- If no layout is completed with the best set, the next best is tried, and last a wall of plain tiles.
+- If a chosen edge type isn't on the wall, as can happen with very few molds or tiles, the sheet is
+  still written, standard error says which is missing, and the exit code is 0.
+- Molds are numbered from the most used to the least. Quantities allow nothing for breakage.
+- A summary line goes to standard error. A bad option exits with 2, and a sheet that can't be saved
+  with 1. `--out` replaces a file that's already there.
+- A side of the wall is 1 to 1,000,000 tiles, so that the cells can be counted. A wall that's too
+  large for the machine's memory stops with that message, and exits with 102.
