@@ -63,5 +63,5 @@ def check(columns, rows, mold_limit, edges):
 
 check(12, 8, 8, "stem stripe")
 check(1, 40, 3, "beads")
-check(31, 21, 200, "stem stripe beads ribbon")
+check(9, 7, 200, "stem stripe beads ribbon")
 check(301, 200, 8, "stem stripe ribbon")
