@@ -80,13 +80,46 @@ pub fn Wall.patch_at(self, cell: Size, tile: Tile) -> Patch? {
   [@tiles[above - 1], @tiles[above], @tiles[cell - 1], tile]
 }
 
+// The patch whose top left tile is at this column and row.
+spec fn Wall.patch_from(self, column: Size, row: Size) -> Patch {
+  require @is_complete(), column < @grid.columns - 1, row < @grid.rows - 1
+
+  [@at(column, row), @at(column + 1, row), @at(column, row + 1), @at(column + 1, row + 1)]
+}
+
 pub fn Wall.patches(self) -> List<Patch> {
+  // Each patch of a finished wall is listed once, in reading order, and nothing else is.
+  claim if @is_complete() { result.size == (@grid.columns - 1) * (@grid.rows - 1) }
+  claim if @is_complete() {
+    every row in 0..@grid.rows - 1 {
+      every column in 0..@grid.columns - 1 {
+        result[row * (@grid.columns - 1) + column] == @patch_from(column, row)
+      }
+    }
+  }
+
   var patches = List<Patch>()
   for cell, tile in @tiles {
+    invariant patches.size == @grid.patches_before(cell)
+    invariant if @is_complete() {
+      every row in 0..@grid.rows - 1 {
+        every column in 0..@grid.columns - 1 {
+          position = row * (@grid.columns - 1) + column
+          if position < patches.size { patches[position] == @patch_from(column, row) }
+        }
+      }
+    }
+
     if @patch_at(cell, tile) is some(patch) { patches.push(patch) }
   }
 
   patches
+}
+
+// The number of patches whose bottom right tile comes before this cell.
+spec fn Grid.patches_before(self, cell: Size) -> Int {
+  row = cell / @columns
+  if row == 0 { 0 } else { (row - 1) * (@columns - 1) + max(cell % @columns - 1, 0) }
 }
 
 // The number of patches that are the same as an earlier one.
@@ -105,7 +138,24 @@ pub fn Wall.repeats(self) -> Size {
 }
 
 spec fn repeats_in(patches: [Patch]) -> Int {
+  claim result >= 0
+  claim if result == 0 {
+    every later in 0..patches.size {
+      every index in 0..later { patches[index] != patches[later] }
+    }
+  }
+
   last = patches.last() else return 0
   earlier = patches[..patches.size - 1]
   repeats_in(earlier) + if earlier.has(last) { 1 } else { 0 }
+}
+
+// A wall is never said to be free of repeats while two places on it look the same.
+pub proof fn no_repeat_is_missed(wall: Wall, one: (Size, Size), other: (Size, Size)) {
+  require wall.is_complete(), one != other
+  require one.0 < wall.grid.columns - 1, one.1 < wall.grid.rows - 1
+  require other.0 < wall.grid.columns - 1, other.1 < wall.grid.rows - 1
+  claim if wall.repeats() == 0 {
+    wall.patch_from(one.0, one.1) != wall.patch_from(other.0, other.1)
+  }
 }
