@@ -22,6 +22,9 @@ data Section { heading: Text, caption: Text, height: Int, body: Html }
 // Which mold a tile is from, counting from 1, and where the top of that mold has to point.
 data Placement { mold_number: Int, top_points: Side }
 
+// A place on the wall, by its center in tile units, and what's set there.
+data Cell { x: Int, y: Int, placement: Placement }
+
 pub fn svg(design: Design) -> Text {
   var parts = List<Html>(), y = 20
   for section in [wall_section(design), mold_section(design), plan_section(design)] {
@@ -118,21 +121,50 @@ fn draw_cells(
   draw: fn(Int, Int, Placement) -> Html,
 ) -> (Int, Html) {
   grid = design.wall.grid
-  var cells = List<Html>()
-  for row in 0..grid.rows {
-    for column in 0..grid.columns {
-      placement = placement_of(design.wall.at(column, row), design.castings)
-      cells.push(draw(100 * column + 50, 100 * row + 50, placement))
-    }
-  }
-
+  cells = cells_of(design).map(cell => draw(cell.x, cell.y, cell.placement))
   width = min(cell_size * grid.columns, content_width)
   scale = F64(width) / F64(100 * grid.columns)
   body: Html = "<g transform=\"scale({scale})\">\n{cells}</g>"
   ((width * grid.rows).ceil_div(grid.columns), body)
 }
 
+// What the picture of the wall and the setting plan are both drawn from.
+fn cells_of(design: Design) -> List<Cell> {
+  // Whoever follows the plan sets each place once, with the tile that was laid there.
+  spec grid = design.wall.grid
+  claim result.size == grid.columns * grid.rows
+  claim every row in 0..grid.rows {
+    every column in 0..grid.columns {
+      cell = result[row * grid.columns + column]
+      cell.x == 100 * column + 50
+        and cell.y == 100 * row + 50
+        and gives(cell.placement, design.castings, design.wall.at(column, row))
+    }
+  }
+
+  columns = design.wall.grid.columns
+  List.filled_by(design.wall.grid.cell_count(), index => Cell {
+    x: 100 * (index % columns) + 50,
+    y: 100 * (index / columns) + 50,
+    placement: placement_of(design.wall.tiles[index], design.castings),
+  })
+}
+
+// Whether there's a mold with that number, and turning its top that way gives this tile.
+spec fn gives(placement: Placement, castings: [Casting], laid: Tile) -> Bool {
+  casting = castings.get(placement.mold_number - 1) else return false
+  mold = casting.mold
+  [laid.top, laid.right, laid.bottom, laid.left] == match placement.top_points {
+    :top => [mold.top, mold.right, mold.bottom, mold.left]
+    :right => [mold.left, mold.top, mold.right, mold.bottom]
+    :bottom => [mold.bottom, mold.left, mold.top, mold.right]
+    :left => [mold.right, mold.bottom, mold.left, mold.top]
+  }
+}
+
 fn placement_of(laid: Tile, castings: [Casting]) -> Placement {
+  claim gives(result, castings, laid)
+
   for index, casting in castings {
     if casting.mold.turns().find(laid) is some(quarters) {
       return Placement { mold_number: index + 1, top_points: Side.all[quarters] }
