@@ -1,5 +1,9 @@
 #!/usr/bin/env python3
-"""Checks sheets from the built program, $PROGRAM, using nothing but what's drawn on them."""
+"""Checks sheets from the built program, $PROGRAM, using nothing but what's drawn on them.
+
+It does what the ceramicist does: casts the molds as they're pictured, and sets them by the plan.
+A tile is the names of its four edges, clockwise from the top.
+"""
 import collections
 import os
 import re
@@ -10,55 +14,123 @@ SVG = "{http://www.w3.org/2000/svg}"
 MIDDLES = [(0, -50), (50, 0), (0, 50), (-50, 0)]  # clockwise from the top
 TOP, RIGHT, BOTTOM, LEFT = range(4)
 
+# Each type of edge, by the colors and widths of its strokes.
+EDGES = {
+    (): "blank",
+    (("#3f7048", "4.5"),): "stem",
+    (("#23468f", "15"), ("#f7f1e1", "6")): "stripe",
+    (("#d49a2a", "2"),): "beads",
+    (("#b8482f", "11"), ("#e3a183", "3")): "ribbon",
+}
 
-def strokes_by_side(mold):
-    """The colors and widths of the strokes that reach the middle of each side."""
+
+def numbers_in(pattern, text):
+    """The numbers where the pattern has a #. The text may hold nothing else, such as a mirroring."""
+    found = re.fullmatch(re.escape(pattern).replace(r"\#", r"([-\d.,e]+)"), text)
+    assert found, f"{text!r} isn't like {pattern!r}"
+    return [float(number.replace(",", "")) for number in found.groups()]
+
+
+def points_of(path):
+    return [(float(x), float(y)) for x, y in re.findall(r"([-\d.]+),([-\d.]+)", path.get("d"))]
+
+
+def tile_in(picture):
+    """The tile in a picture, going by the strokes that reach the middle of each side."""
     sides = [[] for _ in MIDDLES]
-    for path in mold.findall(SVG + "path[@fill='none']"):
-        points = [(float(x), float(y)) for x, y in re.findall(r"([-\d.]+),([-\d.]+)", path.get("d"))]
+    for path in picture.findall(SVG + "path[@fill='none']"):
         for side, middle in enumerate(MIDDLES):
-            if middle in points:
+            if middle in points_of(path):
                 sides[side].append((path.get("stroke"), path.get("stroke-width")))
-    return [tuple(strokes) for strokes in sides]
+    return tuple(EDGES[tuple(strokes)] for strokes in sides)
+
+
+def place_and_turn(use):
+    """The column and row that a square is drawn at, and its number of quarter turns clockwise."""
+    x, y, degrees = numbers_in("translate(# #) rotate(#)", use.get("transform"))
+    assert x % 100 == 50 and y % 100 == 50 and degrees % 90 == 0
+    return (x // 100, y // 100), int(degrees // 90)
+
+
+def set_tile(wall, place, tile, quarters):
+    assert place not in wall
+    wall[place] = tuple(tile[(side - quarters) % 4] for side in range(4))
+
+
+def read_wall(section, pictures):
+    wall = {}
+    for use in section[0]:
+        place, quarters = place_and_turn(use)
+        set_tile(wall, place, pictures[use.get("href")], quarters)
+    return wall
+
+
+def read_molds(section, pictures):
+    """Each mold's tile and its quantity, by the number that's printed under its picture."""
+    molds, quantities = {}, {}
+    for use, label, quantity in zip(section[0::3], section[1::3], section[2::3], strict=True):
+        x, y, scale = numbers_in("translate(# #) scale(#)", use.get("transform"))
+        assert scale > 0
+        for text in (label, quantity):
+            assert float(text.get("x")) == x and 0 < float(text.get("y")) - (y + 50 * scale) < 60
+        [number] = numbers_in("Mold #", label.text)
+        assert number == len(molds) + 1
+        molds[number] = pictures[use.get("href")]
+        [quantities[number]] = numbers_in("Cast #", quantity.text)
+    return molds, quantities
+
+
+def follow_plan(section, molds):
+    """The wall that the plan makes, and how many tiles it takes from each mold."""
+    wall, used = {}, collections.Counter()
+    squares = section[0]
+    for use, label in zip(squares[0::2], squares[1::2], strict=True):
+        assert use.get("href") == "#plan-cell"
+        place, quarters = place_and_turn(use)
+        assert (float(label.get("x")) // 100, float(label.get("y")) // 100) == place
+        set_tile(wall, place, molds[int(label.text)], quarters)
+        used[int(label.text)] += 1
+    return wall, dict(used)
 
 
 def check(columns, rows, mold_limit, edges):
     options = f"--columns {columns} --rows {rows} --molds {mold_limit} {edges}".split()
     ran = subprocess.run([os.environ["PROGRAM"], *options], stdout=subprocess.PIPE, check=True)
     sheet = ElementTree.fromstring(ran.stdout)
-    molds = {
-        "#" + group.get("id"): strokes_by_side(group)
-        for group in sheet.find(SVG + "defs")
-        if group.get("id").startswith("mold-")
-    }
-    assert len(molds) <= mold_limit
-    assert len({side for sides in molds.values() for side in sides if side}) == len(edges.split())
+    definitions = {"#" + group.get("id"): group for group in sheet.find(SVG + "defs")}
+    plan_cell = definitions.pop("#plan-cell")
+    pictures = {name: tile_in(group) for name, group in definitions.items()}
+    wall_section, mold_section, plan_section = sheet.findall(SVG + "g")
 
-    wall, used = {}, collections.Counter()
-    for use in sheet.find(SVG + "g").iter(SVG + "use"):
-        x, y, degrees = map(int, re.findall(r"\d+", use.get("transform")))
-        sides = molds[use.get("href")]
-        wall[x // 100, y // 100] = tuple(sides[(side - degrees // 90) % 4] for side in range(4))
-        used[use.get("href")] += 1
+    molds, quantities = read_molds(mold_section, pictures)
+    assert len(pictures) == len(molds) <= mold_limit
+    assert {edge for mold in molds.values() for edge in mold} - {"blank"} == set(edges.split())
+    assert list(quantities.values()) == sorted(quantities.values(), reverse=True)
+
+    # On a square that isn't turned, the red mark is at the top.
+    mark = points_of(plan_cell.find(SVG + "path"))
+    assert mark and all(y < -abs(x) for x, y in mark)
+
+    wall, used = follow_plan(plan_section, molds)
     assert set(wall) == {(x, y) for x in range(columns) for y in range(rows)}
+    assert used == quantities
+    assert wall == read_wall(wall_section, pictures)
 
-    outside = ((),) * 4
+    outside = ("blank",) * 4
     for (x, y), tile in wall.items():
         assert tile[TOP] == wall.get((x, y - 1), outside)[BOTTOM]
         assert tile[RIGHT] == wall.get((x + 1, y), outside)[LEFT]
         assert tile[BOTTOM] == wall.get((x, y + 1), outside)[TOP]
         assert tile[LEFT] == wall.get((x - 1, y), outside)[RIGHT]
 
-    words = "\n".join(text.text for text in sheet.iter(SVG + "text")).replace(",", "")
-    quantities = re.findall(r"Mold (\d+)\nCast (\d+)", words)
-    assert {"#mold-" + number: int(quantity) for number, quantity in quantities} == dict(used)
-
     patches = [
         (wall[x, y], wall[x + 1, y], wall[x, y + 1], wall[x + 1, y + 1])
         for x in range(columns - 1)
         for y in range(rows - 1)
     ]
+    words = "\n".join(text.text for text in sheet.findall(SVG + "text")).replace(",", "")
     assert f"patches: {len(patches) - len(set(patches))} of {len(patches)} " in words
+    assert f"Cast {columns * rows} tile" in words
 
 
 check(12, 8, 8, "stem stripe")
