@@ -30,13 +30,20 @@ pub fn create(brief: Brief, tries: Count, seed: Int) -> Design {
   claim every other in result.layouts { result.wall.repeats() <= other.repeats() }
 
   var rng = random.new(seed)
-  for molds in selection.shortlist(brief, edit rng) {
+  sets = selection.shortlist(brief, edit rng)
+  from_first_workable(brief, sets, tries, edit rng)
+    else panic("the shortlist ends with the plain mold, which fills any wall")
+}
+
+// The design from the first of these sets of molds that completes a layout.
+fn from_first_workable(brief: Brief, sets: [List<Tile>], tries: Count, edit rng: Rng) -> Design? {
+  for molds in sets {
     layouts = completed_layouts(brief.grid, molds, tries, edit rng)
     wall = least_repetitive(brief, layouts) else continue
     return Design { wall, castings: castings_for(wall, molds), layouts }
   }
 
-  panic("the shortlist ends with the plain mold, which fills any wall")
+  none
 }
 
 fn completed_layouts(grid: Grid, molds: [Tile], tries: Count, edit rng: Rng) -> List<Wall> {

@@ -67,6 +67,25 @@ test "one mold can only fill an odd wall with plain tiles" {
   expect create(brief, 1, 1).castings == [Casting { mold: tile.plain, quantity: 9 }]
 }
 
+test "a set that completes no layout gives way to the next, and only to the next" {
+  brief = Brief { grid: Grid { columns: 3, rows: 5 }, edges: [:stem, :stripe], mold_limit: 2 }
+  bends = tiles_of("ss..")     // Narrowing rules these out at once.
+  dominoes = tiles_of("s...")  // It takes a search to rule these out.
+  stripes = tiles_of("d... d.d.")
+  plain = tiles_of("....")
+  var rng = random.new(each(0..5))
+
+  made = from_first_workable(brief, [bends, dominoes, stripes, plain], 3, edit rng)
+    else panic("stripes fill it")
+  expect_rules(brief, made)
+  expect Set.of(made.castings.map(casting => casting.mold)) == Set.of(stripes)
+  expect made.layouts.size == 3
+
+  expect from_first_workable(brief, [bends, dominoes, plain], 3, edit rng)?.castings
+    == [Casting { mold: tile.plain, quantity: 15 }]
+  expect from_first_workable(brief, [bends, dominoes], 3, edit rng) is none
+}
+
 test "fewer repeats beat more appeal, and appeal settles a tie" {
   brief = Brief { grid: Grid { columns: 5, rows: 2 }, edges: [:stem], mold_limit: 8 }
   loop_with_repeat = wall_of(brief.grid, ".ss. .s.s .s.s .s.s ..ss  ss.. .s.s .s.s .s.s s..s")
