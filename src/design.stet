@@ -29,6 +29,13 @@ pub fn create(brief: Brief, tries: Count, seed: Int) -> Design {
   claim result.layouts.has(result.wall)
   claim every other in result.layouts { result.wall.repeats() <= other.repeats() }
 
+  // The design is the one from the first workable set on the shortlist, with all of its layouts.
+  claim before from_first_workable(asked, sets, allowed_tries) {
+    asked == brief and allowed_tries == tries and selection.shortlist(brief) returned sets
+  }
+
+  claim from_first_workable.calls.size == 1 and from_first_workable returned some(result)
+
   var rng = random.new(seed)
   sets = selection.shortlist(brief, edit rng)
   from_first_workable(brief, sets, tries, edit rng)
@@ -37,6 +44,27 @@ pub fn create(brief: Brief, tries: Count, seed: Int) -> Design {
 
 // The design from the first of these sets of molds that completes a layout.
 fn from_first_workable(brief: Brief, sets: [List<Tile>], tries: Count, edit rng: Rng) -> Design? {
+  // The sets are tried in order, each in full, and only while none has completed a layout.
+  claim before completed_layouts(grid, molds, allowed_tries) {
+    grid == brief.grid
+      and allowed_tries == tries
+      and sets.get(completed_layouts.calls.size) == molds
+      and every layout.lay returned found { found is none }
+  }
+
+  claim if result is none {
+    completed_layouts.calls.size == sets.size and every layout.lay returned found { found is none }
+  }
+
+  // Every layout that the search completed is kept, and none has fewer repeats than the wall.
+  claim if result is some(design) {
+    every layout.lay returned found {
+      if found is some(completed) {
+        design.layouts.has(completed.wall) and design.wall.repeats() <= completed.wall.repeats()
+      }
+    }
+  }
+
   for molds in sets {
     layouts = completed_layouts(brief.grid, molds, tries, edit rng)
     wall = least_repetitive(brief, layouts) else continue
@@ -48,6 +76,18 @@ fn from_first_workable(brief: Brief, sets: [List<Tile>], tries: Count, edit rng:
 
 fn completed_layouts(grid: Grid, molds: [Tile], tries: Count, edit rng: Rng) -> List<Wall> {
   claim every wall in result { is_laid_from(wall, grid, molds) }
+
+  // Each try is made with all of the molds, and each wall that's completed is kept.
+  claim layout.lay.calls.size == tries
+  claim before layout.lay(_, offered, patience) {
+    offered == molds and patience == layout.usual_patience(grid)
+  }
+
+  claim every layout.lay returned found {
+    if found is some(completed) { result.has(completed.wall) }
+  }
+
+  claim result.size == layout.lay.calls.count(call => call.result is some(some(_)))
 
   var walls = List<Wall>()
   for _ in 0..tries {
