@@ -15,6 +15,11 @@ fn expect_rules(brief: Brief, made: Design) {
     expect slow_repeats(made.wall) <= slow_repeats(other)
   }
 
+  // Two molds and two cells are enough for a dash, so the wall needn't be plain.
+  if brief.mold_limit > 1 and made.wall.tiles.size > 1 and brief.edges.any(edge => edge != :blank) {
+    expect made.wall.tiles.any(laid => laid != tile.plain)
+  }
+
   // Cast the tiles, and take them from the stock one by one.
   var stock = made.castings.flat_map(casting => List.filled(casting.quantity, casting.mold))
   for laid in made.wall.tiles {
@@ -84,6 +89,16 @@ test "a set that completes no layout gives way to the next, and only to the next
   expect from_first_workable(brief, [bends, dominoes, plain], 3, edit rng)?.castings
     == [Casting { mold: tile.plain, quantity: 15 }]
   expect from_first_workable(brief, [bends, dominoes], 3, edit rng) is none
+}
+
+// On this wall the search gives up on every set that did well on a sample.
+test "a wide wall with one or two molds isn't left plain" {
+  grid = Grid { columns: 400, rows: 24 }
+  brief = Brief { grid, edges: [:stem, :stripe], mold_limit: each(1, 2) }
+  made = create(brief, 1, 2)
+  expect is_sound(grid, made.wall.tiles)
+  expect Set.of(made.castings.map(casting => casting.mold))
+    == Set.of(tiles_of(if brief.mold_limit == 1 { "ss.." } else { "s... ...." }))
 }
 
 test "fewer repeats beat more appeal, and appeal settles a tie" {

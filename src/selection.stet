@@ -30,13 +30,13 @@ pub spec fn is_allowed(molds: [Tile], brief: Brief) -> Bool {
     and every mold in molds { tile.has_only(mold, brief.edges) }
 }
 
-// Sets of molds to try on the whole wall, the most promising first. The last is the plain mold by
-// itself, which fills any wall.
+// Sets of molds to try on the whole wall, the most promising first. The last two are the reserve,
+// and the plain mold by itself, which fills any wall.
 pub fn shortlist(brief: Brief, edit rng: Rng) -> List<List<Tile>> {
   claim every molds in result { is_allowed(molds, brief) }
 
   pool = tile.possible_molds(brief.edges)
-  var records: List<List<Tile>> = [[tile.plain]]
+  var records: List<List<Tile>> = [[tile.plain], reserve(brief)]
   var best = trial(brief, [tile.plain], edit rng)
   for _ in 0..climbs {
     invariant every listed in records { is_allowed(listed, brief) }
@@ -56,6 +56,24 @@ pub fn shortlist(brief: Brief, edit rng: Rng) -> List<List<Tile>> {
   }
 
   records.reversed()
+}
+
+// Every set that did well on a sample may have too many dead ends on a wide wall. This one has
+// none, and still shows something: short dashes among plain tiles, or with only one mold, rings.
+fn reserve(brief: Brief) -> List<Tile> {
+  claim is_allowed(result, brief)
+
+  edges = brief.decorated_edges()
+  if brief.mold_limit == 1 and edges.first() is some(edge) {
+    return [Tile { ..tile.plain, top: edge, right: edge }]
+  }
+
+  var molds: List<Tile> = [tile.plain]
+  for edge in edges.first_items(brief.mold_limit - 1) {
+    tile.add_mold(edit molds, Tile { ..tile.plain, top: edge })
+  }
+
+  molds
 }
 
 // The plain mold is in it so that a climb starts from a set that can fill the wall.

@@ -6,7 +6,7 @@ test "every listed set is affordable and has only the chosen edges" {
   brief = Brief { ..square, grid: Grid { columns: 4, rows: 3 }, mold_limit: each(1, 2, 8, 1000) }
   var rng = random.new(1)
   sets = shortlist(brief, edit rng)
-  expect sets.size > 1 and sets[sets.size - 1] == [tile.plain]
+  expect sets.size > 2 and sets[sets.size - 1] == [tile.plain]
   for molds in sets {
     expect 1 <= molds.size <= brief.mold_limit
     expect molds.all(mold => mold.count_of(:beads) == 0 and mold.count_of(:ribbon) == 0)
@@ -19,6 +19,14 @@ test "the first set fills the wall and shows each chosen edge" {
   molds = shortlist(brief, edit rng)[0]
   laid = layout.lay(brief.grid, molds, 10_000, edit rng) else panic("its sample was this wall")
   expect brief.missing_from(laid.wall).is_empty()
+}
+
+test "the reserve lays a wide wall without a dead end, and shows an edge for each spare mold" {
+  grid = each(Grid { columns: 61, rows: 7 }, Grid { columns: 1, rows: 99 })
+  brief = Brief { grid, edges: Edge.all, mold_limit: each(2, 3, 4, 5, Int.max_value()) }
+  var rng = random.new(1)
+  laid = layout.lay(grid, reserve(brief), 0, edit rng) else panic("a plain tile fills any gap")
+  expect brief.missing_from(laid.wall).size == max(5 - brief.mold_limit, 0)
 }
 
 test "a sample is odd or even as the wall is" (span: Span) {
