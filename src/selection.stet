@@ -16,6 +16,10 @@ pub data Brief { grid: Grid, edges: List<Edge>, mold_limit: Count }
 
 // The chosen edges that aren't anywhere on this wall.
 pub fn Brief.missing_from(self, wall: Wall) -> List<Edge> {
+  claim every edge: Edge {
+    result.has(edge) == (edge != :blank and @edges.has(edge) and not shows(wall, edge))
+  }
+
   @decorated_edges().filter(edge => sides_showing(wall, edge) == 0)
 }
 
@@ -34,15 +38,35 @@ pub spec fn is_allowed(molds: [Tile], brief: Brief) -> Bool {
 // and the plain mold by itself, which fills any wall.
 pub fn shortlist(brief: Brief, edit rng: Rng) -> List<List<Tile>> {
   claim every molds in result { is_allowed(molds, brief) }
+  claim result.size >= 2
+  claim result[result.size - 2] == reserve(brief) and result[result.size - 1] == [tile.plain]
+
+  // The set with the best score comes first, unless none did better than plain tiles.
+  claim any trial(_, leader) returned top_score {
+    leader == result[if result.size > 2 { 0 } else { 1 }]
+      and every trial returned other_score { not (other_score > top_score) }
+  }
 
   pool = tile.possible_molds(brief.edges)
   var records: List<List<Tile>> = [[tile.plain], reserve(brief)]
   var best = trial(brief, [tile.plain], edit rng)
   for _ in 0..climbs {
     invariant every listed in records { is_allowed(listed, brief) }
+    invariant records.size >= 2
+    invariant trial(
+      molds: records[if records.size > 2 { records.size - 1 } else { 0 }]
+    ) returned best
+    invariant every trial returned other_score { not (other_score > best) }
 
     var molds = starting_set(pool, brief, edit rng), score = -F64.infinity()
     for _ in 0..steps_per_climb {
+      invariant not (score > best)
+      invariant records.size >= 2
+      invariant trial(
+        molds: records[if records.size > 2 { records.size - 1 } else { 0 }]
+      ) returned best
+      invariant every trial returned other_score { not (other_score > best) }
+
       changed = vary(molds, pool, brief, edit rng)
       changed_score = trial(brief, changed, edit rng)
       if changed_score < score { continue }
@@ -62,6 +86,7 @@ pub fn shortlist(brief: Brief, edit rng: Rng) -> List<List<Tile>> {
 // none, and still shows something: short dashes among plain tiles, or with only one mold, rings.
 fn reserve(brief: Brief) -> List<Tile> {
   claim is_allowed(result, brief)
+  claim if brief.edges.any(edge => edge != :blank) { result.any(mold => mold != tile.plain) }
 
   edges = brief.decorated_edges()
   if brief.mold_limit == 1 and edges.first() is some(edge) {
@@ -150,4 +175,18 @@ fn is_ring(patch: Patch) -> Bool {
     and bottom_right.left == edge
 }
 
-fn sides_showing(wall: Wall, edge: Edge) -> Int { wall.tiles.sum(laid => laid.count_of(edge)) }
+fn sides_showing(wall: Wall, edge: Edge) -> Int {
+  claim (result == 0) == not shows(wall, edge)
+
+  prove if not shows(wall, edge) {
+    every laid in wall.tiles { laid.count_of(edge) == 0 }
+  }
+
+  wall.tiles.sum(laid => laid.count_of(edge))
+}
+
+spec fn shows(wall: Wall, edge: Edge) -> Bool {
+  any laid in wall.tiles {
+    laid.top == edge or laid.right == edge or laid.bottom == edge or laid.left == edge
+  }
+}

@@ -31,7 +31,11 @@ pub fn Tile.sides_with(self, edge: Edge) -> List<Side> {
   Side.all.filter(side => @edge(side) == edge)
 }
 
-pub fn Tile.count_of(self, edge: Edge) -> Int { Side.all.count(side => @edge(side) == edge) }
+pub fn Tile.count_of(self, edge: Edge) -> Int {
+  claim result >= 0 and (result > 0) == [@top, @right, @bottom, @left].has(edge)
+
+  Side.all.count(side => @edge(side) == edge)
+}
 
 // The tile after a quarter turn clockwise.
 pub fn Tile.turned(self) -> Tile {
