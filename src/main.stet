@@ -36,6 +36,21 @@ fn Options.brief(self) -> Brief {
 }
 
 fn main() -> u8 {
+  // The limits that the design is proved to keep are the ones on the command line.
+  claim before design.create(asked, tries, seed) {
+    any cli.read<Options> returned given {
+      asked.grid.columns == given.columns
+        and asked.grid.rows == given.rows
+        and asked.mold_limit == given.molds
+        and asked.edges == (if given.edges.is_empty() { [:stem, :stripe] } else { given.edges })
+        and tries == given.tries
+        and seed == given.seed
+    }
+  }
+
+  // The sheet is drawn from that design, unchanged.
+  claim before sheet.svg(drawn) { design.create returned drawn }
+
   options = cli.read<Options>("tiles") catch e { return cli.report(e) }
   brief = options.brief()
   made = design.create(brief, options.tries, options.seed)
