@@ -1,4 +1,4 @@
-import ./helpers { tiles_of }
+import ./helpers { attribute, tags, tiles_of }
 
 test "no two molds look the same" {
   pictures = tile.possible_molds(Edge.all).map(mold => paint(mold).xml())
@@ -24,5 +24,40 @@ test "every stem has a leaf, and every string a bead" {
     is_stub = mold.count_of(:beads) == 1 and mold.count_of(:blank) < 3
     expect picture.contains(`r="5"`) == (mold.count_of(:beads) > 0 and not is_stub)
     expect picture.contains(`r="9"`) == (mold.count_of(:beads) == 1)
+  }
+}
+
+// The color and width of each stroke that begins or ends at this point.
+fn strokes_at(picture: Str, point: Str) -> List<Text> {
+  tags(picture, "path")
+    .filter(path => attribute(path, "d").words().any(word => word.trim_prefix("M") == point))
+    .map(path => "{attribute(path, "stroke")} {attribute(path, "stroke-width")}")
+}
+
+table expected_strokes(edge: Edge) -> Text {
+  :blank  => ""
+  :stem   => "{green} 4.5"
+  :stripe => "{cobalt} 15, {cream} 6"
+  :beads  => "{ochre} 2"
+  :ribbon => "{rust} 11, {pink} 3"
+}
+
+test "an edge is painted the same on every side of every mold, so any joint runs on" {
+  for mold in tile.possible_molds(Edge.all) {
+    picture = paint(mold).xml()
+    for index, middle in ["0.0,-50.0", "50.0,0.0", "0.0,50.0", "-50.0,0.0"] {
+      edge = mold.edge(tile.Side.all[index])
+      expect strokes_at(picture, middle).join(", ") == expected_strokes(edge)
+    }
+  }
+}
+
+test "no bead or finial reaches a side, where it would be cut off at the joint" {
+  for mold in tile.possible_molds(Edge.all) {
+    for circle in tags(paint(mold).xml(), "circle") {
+      [x, y, radius] = ["cx", "cy", "r"].filter_map(name => attribute(circle, name).to_float())
+        else panic("a circle has three numbers")
+      expect max(x.abs(), y.abs()) + radius < 50.0
+    }
   }
 }

@@ -1,4 +1,5 @@
-// Plain versions of the rules, written from SPEC.md, and ways to write tiles and walls briefly.
+// Plain versions of the rules, written from SPEC.md, and ways to write tiles and to read pictures.
+import html
 import ./tile { Edge, Tile }
 import ./wall { Grid, Wall }
 
@@ -63,3 +64,12 @@ pub fn slow_repeats(laid: Wall) -> Int {
 
   repeats
 }
+
+// The tags with this name, in order.
+pub fn tags(sheet: Str, name: Str) -> List<html.Tag> {
+  html.tokens(sheet).filter_map(token => {
+    if token is :start(tag) and tag.name == name { tag } else { none }
+  })
+}
+
+pub fn attribute(tag: html.Tag, name: Str) -> Text { tag.get(name) else panic("it has no {name}") }

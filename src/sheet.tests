@@ -1,15 +1,6 @@
 import html
-import ./helpers { tiles_of, wall_of }
+import ./helpers { attribute, tags, tiles_of, wall_of }
 import ./selection { Brief }
-
-// The tags with this name, in order.
-fn tags(sheet: Str, name: Str) -> List<html.Tag> {
-  html.tokens(sheet).filter_map(token => {
-    if token is :start(tag) and tag.name == name { tag } else { none }
-  })
-}
-
-fn attribute(tag: html.Tag, name: Str) -> Text { tag.get(name) else panic("it has no {name}") }
 
 fn small_design() -> Design {
   laid = wall_of(Grid { columns: 3, rows: 2 }, ".ss. ..ss ....  ss.. s..s ....")
