@@ -93,10 +93,31 @@ def follow_plan(section, molds):
     return wall, dict(used)
 
 
+def check_nothing_is_hidden(sheet):
+    """Every square is on the page, and each section is clear of the one above."""
+    width, height = numbers_in("0 0 # #", sheet.get("viewBox"))
+    bottom = 0
+    for section in sheet.findall(SVG + "g"):
+        left, top = numbers_in("translate(# #)", section.get("transform"))
+        assert left >= 0 and top > bottom
+        group = section.find(SVG + "g")
+        [scale] = [1] if group is None else numbers_in("scale(#)", group.get("transform"))
+        assert scale > 0
+        for use in section.iter(SVG + "use"):
+            move, rest = use.get("transform").rsplit(" ", 1)
+            x, y = numbers_in("translate(# #)", move)
+            half = 50 * numbers_in("scale(#)", rest)[0] if group is None else 50
+            assert min(x, y) >= half and left + (x + half) * scale <= width
+            bottom = max(bottom, top + (y + half) * scale)
+    assert bottom <= height
+
+
 def check(columns, rows, mold_limit, edges):
     options = f"--columns {columns} --rows {rows} --molds {mold_limit} {edges}".split()
     ran = subprocess.run([os.environ["PROGRAM"], *options], stdout=subprocess.PIPE, check=True)
     sheet = ElementTree.fromstring(ran.stdout)
+    check_nothing_is_hidden(sheet)
+
     definitions = {"#" + group.get("id"): group for group in sheet.find(SVG + "defs")}
     plan_cell = definitions.pop("#plan-cell")
     pictures = {name: tile_in(group) for name, group in definitions.items()}
