@@ -178,10 +178,6 @@ fn is_ring(patch: Patch) -> Bool {
 fn sides_showing(wall: Wall, edge: Edge) -> Int {
   claim (result == 0) == not shows(wall, edge)
 
-  prove if not shows(wall, edge) {
-    every laid in wall.tiles { laid.count_of(edge) == 0 }
-  }
-
   wall.tiles.sum(laid => laid.count_of(edge))
 }
 
