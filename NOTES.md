@@ -7,6 +7,8 @@
   same four tiles the same way up, so a patch that occurs three times counts as two repeats.
 - **Which layouts compete?** Here, those of the whole wall with the set that was selected. Walls that
   were laid to compare one set with another don't.
+- **How long may a fall back take?** Here only a short list of sets is tried on the whole wall. Trying
+  every set that was scored shows more edges on wide walls with few molds, but takes minutes.
 
 ## Rules that must always hold
 1. Where two tiles touch, their edges are of the same type.
@@ -17,6 +19,7 @@
    over, and no mold made for nothing.
 6. No edge type appears that I didn't choose, apart from blank.
 7. What's drawn is the wall that was laid, and its curves meet at every joint.
+8. If I set the tiles by the plan, I get that same wall.
 
 ## Other rules
 - A tile's curves follow from its four edges, so no two molds have the same edges.

@@ -25,21 +25,36 @@ available. Another `--seed` gives another design, and more `--tries` give more l
 
 Both searches are heuristics, so a better set or layout may exist. Repeats can't be avoided on a wall
 that has more patches than its molds can make. With the default molds and edges, they begin at some
-500 tiles.
+500 tiles. With few molds on a wall that's hundreds of tiles wide, the search may give up on its best
+sets and fall back to a duller one. With one mold, a wall that has an odd side may be left plain.
 
 ## What's proved
-For every design that the program makes:
+For every design that the program makes, with the options that it read:
 - The wall has the size that you asked for, and no gaps.
 - Touching edges have the same type, and only blank edges face the outside.
 - There are no more molds than you allowed, and no edge types but yours and blank.
 - Each tile comes from exactly one listed mold, turned but not mirrored. Each mold's quantity is the
   number of its tiles on the wall, and is never 0.
-- No layout that was kept for comparison has fewer repeated patches than the one that's chosen.
+- Every layout that's completed with the selected molds is compared, and none has fewer repeated
+  patches than the one that's chosen. The count takes in each two-by-two patch exactly once. The
+  samples that are laid to select the molds don't compete.
+- The set with the best score is tried first, if it beat plain tiles. A set only gives way to the
+  next on the shortlist once all your tries with it have failed, and the list ends with plain tiles.
+- The picture and the plan are drawn from a list that has each place on the wall once, with a mold
+  number and a turn that give the very tile that was laid there.
+- The edges that are found to be missing are just those of yours, blank aside, that no tile has.
 
 ## What's only tested
-- That every completed layout is kept for comparison, and that a wall's patches are listed correctly.
+The proofs don't say that a search succeeds, or that a score is a good one, and they stop before any
+text is written. These rest on tests:
 - That the search finds a layout whenever there is one, unless it gives up first. It's compared with
   trying everything, on small walls.
-- That a design is always found, and is any good: it shows the chosen edges, and has few repeats.
-- That the options reach the design, and that the sheet shows the design, with curves that meet at
-  every joint. test/read_sheet.py, which needs Python 3, checks the rules again from the SVG alone.
+- That a design is always found, and is any good: it shows the chosen edges, has few repeats, and
+  isn't plain if you choose an edge and have two molds and two tiles. If even plain tiles failed, the
+  program would stop with a panic and write no sheet.
+- That the command line is read, and the sheet and the messages are written, as described.
+- That each edge is painted alike on all 165 possible molds, so that curves meet at every joint.
+- That the SVG shows the design. test/read_sheet.py, which needs Python 3.10, casts the molds as
+  they're pictured and sets them by the plan, on walls of up to 60,000 tiles. It checks that this
+  keeps the rules, uses up the quantities and gives the wall in the picture, and that all of it is on
+  the page.
