@@ -50,8 +50,8 @@ text is written. These rest on tests:
 - That the search finds a layout whenever there is one, unless it gives up first. It's compared with
   trying everything, on small walls.
 - That a design is always found, and is any good: it shows the chosen edges, has few repeats, and
-  isn't plain if you choose an edge and have two molds and two tiles. If even plain tiles failed, the
-  program would stop with a panic and write no sheet.
+  with the default tries isn't plain if you choose an edge and have two molds and two tiles. If even
+  plain tiles failed, the program would stop with a panic and write no sheet.
 - That the command line is read, and the sheet and the messages are written, as described.
 - That each edge is painted alike on all 165 possible molds, so that curves meet at every joint.
 - That the SVG shows the design. test/read_sheet.py, which needs Python 3.10, casts the molds as

@@ -15,11 +15,6 @@ fn expect_rules(brief: Brief, made: Design) {
     expect slow_repeats(made.wall) <= slow_repeats(other)
   }
 
-  // Two molds and two cells are enough for a dash, so the wall needn't be plain.
-  if brief.mold_limit > 1 and made.wall.tiles.size > 1 and brief.edges.any(edge => edge != :blank) {
-    expect made.wall.tiles.any(laid => laid != tile.plain)
-  }
-
   // Cast the tiles, and take them from the stock one by one.
   var stock = made.castings.flat_map(casting => List.filled(casting.quantity, casting.mold))
   for laid in made.wall.tiles {
@@ -43,6 +38,27 @@ test "any brief gets a design that keeps the rules" (
   set_time_limit(120s)
   brief = Brief { grid: Grid { columns, rows }, edges, mold_limit }
   expect_rules(brief, create(brief, 4, seed))
+}
+
+test "with the usual tries, two molds and two cells are enough for a pattern" (
+  columns: Short,
+  rows: Short,
+  edges: List<Edge>,
+  mold_limit: FewMolds,
+  seed: Int,
+) {
+  set_time_limit(120s)
+  if mold_limit == 1 or columns * rows == 1 or edges.all(edge => edge == :blank) { return }
+  made = create(Brief { grid: Grid { columns, rows }, edges, mold_limit }, 24, seed)
+  expect made.wall.tiles.any(laid => laid != tile.plain)
+}
+
+test "a few tries at a tiny wall can all come out plain, and then every edge is missing" {
+  brief = Brief { grid: Grid { columns: 1, rows: 2 }, edges: Edge.all, mold_limit: 3 }
+  made = create(brief, 4, 1)
+  expect_rules(brief, made)
+  expect brief.missing_from(made.wall) == [:stem, :stripe, :beads, :ribbon]
+  expect brief.missing_from(create(brief, 24, 1).wall).size == 3
 }
 
 test "eight molds lay a wall with both edges and no repeats" {
