@@ -69,6 +69,14 @@ test "eight molds lay a wall with both edges and no repeats" {
   expect made.layouts.size == 20
 }
 
+// With the best set, the one layout that has no repeats also has no beads.
+test "eight molds show all four edges on a kitchen wall" {
+  brief = Brief { grid: Grid { columns: 12, rows: 8 }, edges: Edge.all, mold_limit: 8 }
+  made = create(brief, 24, 4)
+  expect_rules(brief, made)
+  expect brief.missing_from(made.wall) == []
+}
+
 test "a wall that's larger than the sample still has few repeats" {
   brief = Brief { grid: Grid { columns: 30, rows: 20 }, edges: [:stem], mold_limit: 8 }
   made = create(brief, 8, 1)
@@ -115,6 +123,14 @@ test "a wide wall with one or two molds isn't left plain" {
   expect is_sound(grid, made.wall.tiles)
   expect Set.of(made.castings.map(casting => casting.mold))
     == Set.of(tiles_of(if brief.mold_limit == 1 { "ss.." } else { "s... ...." }))
+}
+
+// The first set that can fill this wall only does so with rings of one edge.
+test "a wide wall with three molds isn't stamped out from one" {
+  brief = Brief { grid: Grid { columns: 400, rows: 24 }, edges: Edge.all, mold_limit: 3 }
+  made = create(brief, 2, 1)
+  expect is_sound(brief.grid, made.wall.tiles)
+  expect made.castings.size > 1 and brief.missing_from(made.wall).size <= 2
 }
 
 test "fewer repeats beat more appeal, and appeal settles a tie" {
