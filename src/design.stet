@@ -56,6 +56,11 @@ fn from_first_workable(brief: Brief, sets: [List<Tile>], tries: Count, edit rng:
     completed_layouts.calls.size == sets.size and every layout.lay returned found { found is none }
   }
 
+  // She never gets a wall with too few of her edges while there's a set left to try.
+  claim if result is some(design) and not brief.has_enough_edges(design.wall) {
+    completed_layouts.calls.size == sets.size
+  }
+
   // Every layout that the search completed is kept, and none has fewer repeats than the wall.
   claim if result is some(design) {
     every layout.lay returned found {

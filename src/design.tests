@@ -2,6 +2,7 @@ import ./helpers { is_sound, slow_repeats, tiles_of, wall_of }
 import ./tile { Edge }
 
 type Short = Int where 1 <= it <= 5
+type Roomy = Int where 5 <= it <= 6
 type FewMolds = Int where 1 <= it <= 10
 
 // Checks a design against the rules in NOTES.md.
@@ -51,6 +52,20 @@ test "with the usual tries, two molds and two cells are enough for a pattern" (
   if mold_limit == 1 or columns * rows == 1 or edges.all(edge => edge == :blank) { return }
   made = create(Brief { grid: Grid { columns, rows }, edges, mold_limit }, 24, seed)
   expect made.wall.tiles.any(laid => laid != tile.plain)
+}
+
+test "a wall with room shows an edge for each mold beyond the first" (
+  columns: Roomy,
+  rows: Roomy,
+  left_out: Edge,
+  mold_limit: FewMolds,
+  seed: Int,
+) {
+  set_time_limit(120s)
+  edges = Edge.all.filter(edge => edge != :blank and edge != left_out)
+  made = create(Brief { grid: Grid { columns, rows }, edges, mold_limit }, 24, seed)
+  shown = edges.count(edge => made.wall.tiles.any(laid => laid.top == edge or laid.left == edge))
+  expect shown == edges.size or shown >= mold_limit - 1
 }
 
 test "a few tries at a tiny wall can all come out plain, and then every edge is missing" {

@@ -23,6 +23,24 @@ pub fn Brief.missing_from(self, wall: Wall) -> List<Edge> {
   @decorated_edges().filter(edge => sides_showing(wall, edge) == 0)
 }
 
+// Whether the wall has every chosen edge, or at least one for each mold that she can afford beyond
+// the first. The reserve can show that many, so no set should get by with fewer.
+pub fn Brief.has_enough_edges(self, wall: Wall) -> Bool {
+  // With five molds no edge may be missing, and with two the wall may not be bare.
+  claim if result and @mold_limit >= 5 {
+    every edge in @edges { edge == :blank or shows(wall, edge) }
+  }
+
+  claim if result and @mold_limit >= 2 and @edges.any(edge => edge != :blank) {
+    any edge: Edge { edge != :blank and shows(wall, edge) }
+  }
+
+  claim if @missing_from(wall).is_empty() { result }
+
+  chosen = @decorated_edges().size
+  chosen - @missing_from(wall).size >= min(chosen, @mold_limit - 1)
+}
+
 fn Brief.decorated_edges(self) -> List<Edge> {
   Edge.all.filter(edge => edge != :blank and @edges.has(edge))
 }
