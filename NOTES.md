@@ -28,9 +28,12 @@
 - If layouts tie on repeats, the one that shows the chosen edges most evenly and fully, with the
   fewest loose ends and small rings, is chosen.
 - The same options always give the same sheet.
-- If no layout is completed with the best set, the next best is tried, of those that led the search
-  at some point. Then comes a reserve of dashes among plain tiles (with one mold, rings), and last a
-  wall of plain tiles.
+- A wall has enough edges if it shows every chosen type, or one for each allowed mold beyond the
+  first.
+- If no layout is completed with the best set, or its least repetitive one hasn't enough edges, the
+  next best is tried, of those that led the search at some point. Then comes a reserve of dashes among
+  plain tiles (with one mold, rings), and last a wall of plain tiles. If no set's wall has enough
+  edges, the first of those with the most is used.
 - If a chosen edge type isn't on the wall, as can happen with very few molds or tiles, the sheet is
   still written, standard error says which is missing, and the exit code is 0.
 - Molds are numbered from the most used to the least. Quantities allow nothing for breakage.

@@ -19,7 +19,8 @@ available. Another `--seed` gives another design, and more `--tries` give more l
    that repeats little, leaves many choices and shows each chosen edge (src/selection.stet).
 2. It fills the wall by narrowing the choices and backtracking, and tries first the tile that makes
    the rarest patch (src/choices.stet, src/layout.stet).
-3. It does that 24 times, and keeps the layout with the fewest repeats (src/design.stet).
+3. It does that 24 times, and keeps the layout with the fewest repeats. If that's short of your
+   edges, it goes on to the next best set (src/design.stet).
 4. It joins each mold's edges with curves, and draws the sheet (src/curves.stet, src/glaze.stet,
    src/sheet.stet).
 
@@ -35,11 +36,14 @@ For every design that the program makes, with the options that it read:
 - There are no more molds than you allowed, and no edge types but yours and blank.
 - Each tile comes from exactly one listed mold, turned but not mirrored. Each mold's quantity is the
   number of its tiles on the wall, and is never 0.
-- Every layout that's completed with the selected molds is compared, and none has fewer repeated
-  patches than the one that's chosen. The count takes in each two-by-two patch exactly once. The
-  samples that are laid to select the molds don't compete.
+- Every layout that your tries complete with the selected set is compared, and none has fewer repeated
+  patches than the one that's chosen. The count takes in each two-by-two patch exactly once. Samples
+  don't compete, and nor do the layouts of a set that gave way. Either may have had fewer repeats.
 - The set with the best score is tried first, if it beat plain tiles. A set only gives way to the
-  next on the shortlist once all your tries with it have failed, and the list ends with plain tiles.
+  next on the shortlist if all your tries with it fail or its wall is short of edges, and the list
+  ends with plain tiles.
+- The wall shows all your edges, or at least one for each mold that you allow beyond the first. If
+  it's short of that, every set on the shortlist was tried, and no set's chosen wall showed more.
 - The picture and the plan are drawn from a list that has each place on the wall once, with a mold
   number and a turn that give the very tile that was laid there.
 - The edges that are found to be missing are just those of yours, blank aside, that no tile has.
@@ -49,9 +53,9 @@ The proofs don't say that a search succeeds, or that a score is a good one, and 
 text is written. These rest on tests:
 - That the search finds a layout whenever there is one, unless it gives up first. It's compared with
   trying everything, on small walls.
-- That a design is always found, and is any good: it shows the chosen edges, has few repeats, and
-  with the default tries isn't plain if you choose an edge and have two molds and two tiles. If even
-  plain tiles failed, the program would stop with a panic and write no sheet.
+- That a design is always found, and is any good. With the default tries it has few repeats, isn't
+  short of edges unless the wall is tiny, and isn't plain if you choose an edge and have two molds and
+  two tiles. If even plain tiles failed, the program would stop with a panic and write no sheet.
 - That the command line is read, and the sheet and the messages are written, as described.
 - That each edge is painted alike on all 165 possible molds, so that curves meet at every joint.
 - That the SVG shows the design. test/read_sheet.py, which needs Python 3.10, casts the molds as

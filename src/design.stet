@@ -42,23 +42,86 @@ pub fn create(brief: Brief, tries: Count, seed: Int) -> Design {
     else panic("the shortlist ends with the plain mold, which fills any wall")
 }
 
-// The design from the first of these sets of molds that completes a layout.
+// The design from the first of these sets of molds whose wall has enough of her edges. If no wall
+// has, it's the first of those that lack the fewest.
 fn from_first_workable(brief: Brief, sets: [List<Tile>], tries: Count, edit rng: Rng) -> Design? {
-  // The sets are tried in order, each in full, and only while none has completed a layout.
-  claim before completed_layouts(grid, molds, allowed_tries) {
-    grid == brief.grid
+  // The sets are tried in order, each in full, and only while no wall has enough edges.
+  claim before from_set(asked, molds, allowed_tries) {
+    asked == brief
       and allowed_tries == tries
-      and sets.get(completed_layouts.calls.size) == molds
-      and every layout.lay returned found { found is none }
+      and sets.get(from_set.calls.size) == molds
+      and every from_set returned found {
+        if found is some(earlier) { not brief.has_enough_edges(earlier.wall) }
+      }
   }
 
+  claim never uses layout.lay except [from_set]
   claim if result is none {
-    completed_layouts.calls.size == sets.size and every layout.lay returned found { found is none }
+    from_set.calls.size == sets.size and every from_set returned found { found is none }
   }
 
   // She never gets a wall with too few of her edges while there's a set left to try.
   claim if result is some(design) and not brief.has_enough_edges(design.wall) {
-    completed_layouts.calls.size == sets.size
+    from_set.calls.size == sets.size
+  }
+
+  // It's one set's design, unchanged, and none that was passed over had more of her edges.
+  claim if result is some(design) {
+    from_set returned some(design) and every from_set returned found {
+      if found is some(other) {
+        brief.missing_from(design.wall).size <= brief.missing_from(other.wall).size
+      }
+    }
+  }
+
+  claim if result is some(design) {
+    any molds in sets { is_made_from(design, brief.grid, molds) }
+  }
+
+  var best: Design? = none, fewest_missing = Int.max_value()
+  for molds in sets {
+    invariant match best {
+      some(kept) => from_set returned some(kept)
+        and fewest_missing == brief.missing_from(kept.wall).size
+        and not brief.has_enough_edges(kept.wall)
+      none => fewest_missing == Int.max_value()
+    }
+
+    invariant every from_set returned found {
+      if found is some(other) {
+        best is not none and fewest_missing <= brief.missing_from(other.wall).size
+      }
+    }
+
+    design = from_set(brief, molds, tries, edit rng) else continue
+    if brief.has_enough_edges(design.wall) { return design }
+    missing = brief.missing_from(design.wall).size
+    if missing < fewest_missing {
+      best = design
+      fewest_missing = missing
+    }
+  }
+
+  best
+}
+
+// Whether the wall is laid from these molds and counted by them, and is the best of the layouts.
+spec fn is_made_from(design: Design, grid: Grid, molds: [Tile]) -> Bool {
+  is_laid_from(design.wall, grid, molds)
+    and design.castings == castings_for(design.wall, molds)
+    and design.layouts.has(design.wall)
+    and every other in design.layouts { design.wall.repeats() <= other.repeats() }
+}
+
+// The design from these molds, or none if they complete no layout.
+fn from_set(brief: Brief, molds: [Tile], tries: Count, edit rng: Rng) -> Design? {
+  claim before completed_layouts(grid, offered, allowed_tries) {
+    grid == brief.grid and offered == molds and allowed_tries == tries
+  }
+
+  claim completed_layouts.calls.size == 1
+  claim if result is none {
+    every layout.lay returned found { found is none }
   }
 
   // Every layout that the search completed is kept, and none has fewer repeats than the wall.
@@ -70,13 +133,9 @@ fn from_first_workable(brief: Brief, sets: [List<Tile>], tries: Count, edit rng:
     }
   }
 
-  for molds in sets {
-    layouts = completed_layouts(brief.grid, molds, tries, edit rng)
-    wall = least_repetitive(brief, layouts) else continue
-    return Design { wall, castings: castings_for(wall, molds), layouts }
-  }
-
-  none
+  layouts = completed_layouts(brief.grid, molds, tries, edit rng)
+  wall = try least_repetitive(brief, layouts)
+  Design { wall, castings: castings_for(wall, molds), layouts }
 }
 
 fn completed_layouts(grid: Grid, molds: [Tile], tries: Count, edit rng: Rng) -> List<Wall> {

@@ -68,11 +68,11 @@ test "a wall with room shows an edge for each mold beyond the first" (
   expect shown == edges.size or shown >= mold_limit - 1
 }
 
-test "a few tries at a tiny wall can all come out plain, and then every edge is missing" {
+test "a tiny wall isn't left plain because a few tries with the best set all were" {
   brief = Brief { grid: Grid { columns: 1, rows: 2 }, edges: Edge.all, mold_limit: 3 }
   made = create(brief, 4, 1)
   expect_rules(brief, made)
-  expect brief.missing_from(made.wall) == [:stem, :stripe, :beads, :ribbon]
+  expect brief.missing_from(made.wall) == [:stem, :stripe, :beads]
   expect brief.missing_from(create(brief, 24, 1).wall).size == 3
 }
 
@@ -128,6 +128,20 @@ test "a set that completes no layout gives way to the next, and only to the next
   expect from_first_workable(brief, [bends, dominoes, plain], 3, edit rng)?.castings
     == [Casting { mold: tile.plain, quantity: 15 }]
   expect from_first_workable(brief, [bends, dominoes], 3, edit rng) is none
+}
+
+test "a set that's short of edges gives way, and comes back only if none does better" {
+  brief = Brief { grid: Grid { columns: 4, rows: 1 }, edges: [:stem, :stripe], mold_limit: 3 }
+  stems = tiles_of("s...")
+  stripes = tiles_of("d...")
+  both = tiles_of("s... s.d.")
+  plain = tiles_of("....")
+  var rng = random.new(each(0..5))
+
+  expect from_first_workable(brief, [plain, stems, both, stripes], 24, edit rng)?.wall
+    == wall_of(brief.grid, ".s.. .d.s .s.d ...s")
+  expect from_first_workable(brief, [plain, stripes, stems, plain], 24, edit rng)?.wall
+    == wall_of(brief.grid, ".d.. ...d .d.. ...d")
 }
 
 // On this wall the search gives up on every set that did well on a sample.
