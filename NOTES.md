@@ -6,7 +6,14 @@
 - **Is a turned copy of a patch a repeat?** Here it isn't. A patch repeats if an earlier one has the
   same four tiles the same way up, so a patch that occurs three times counts as two repeats.
 - **Which layouts compete?** Here, those of the whole wall with the set that was selected. Walls that
-  were laid to compare one set with another don't.
+  were laid to compare one set with another don't, though up to 21 by 21 those samples are whole
+  walls too. It matters with few molds: `--molds 3` gives 7 repeats, where that set's sample has 4, and
+  a sample with a lower score has both edges and none.
+- **Which matters more, a chosen edge or a few repeats?** Here repeats decide among a set's layouts,
+  but a set whose wall is short of edges gives way, even to one with more repeats.
+- **Must one mold give a pattern wherever it can?** Here the search may give up on a long wall with
+  one odd side, and leave it plain with a warning. `--molds 1` does that at 400 by 5, though dashes
+  would fill it, and not at 5 by 400.
 - **How long may a fall back take?** Here only a short list of sets is tried on the whole wall. Trying
   every set that was scored shows more edges on wide walls with few molds, but takes minutes.
 

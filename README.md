@@ -26,8 +26,9 @@ available. Another `--seed` gives another design, and more `--tries` give more l
 
 Both searches are heuristics, so a better set or layout may exist. Repeats can't be avoided on a wall
 that has more patches than its molds can make. With the default molds and edges, they begin at some
-500 tiles. With few molds on a wall that's hundreds of tiles wide, the search may give up on its best
-sets and fall back to a duller one. With one mold, a wall that has an odd side may be left plain.
+500 tiles, or sooner on a narrow strip. With few molds on a wall that's hundreds of tiles wide, the
+search may give up on its best sets and fall back to a duller one. That's slow: four edges and four
+molds took a minute at 500 by 500. With one mold, a wall that has an odd side may be left plain.
 
 ## What's proved
 For every design that the program makes, with the options that it read:
