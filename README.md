@@ -2,7 +2,7 @@
 
 `tiles` designs a small set of edge-matched decorative tiles, and lays a wall with them that doesn't
 look stamped out. It writes one SVG sheet with the wall, the molds, how many tiles to cast from each,
-and a plan that shows where each tile goes and which way up.
+and a plan, with numbered columns and rows, that shows where each tile goes and which way up.
 
     stet release -o out/tiles    # builds it
 

@@ -12,12 +12,18 @@ const mold_pitch = 154
 const mold_row_height = 200
 const heading_height = 100
 
+// The plan's column and row numbers. Seven digits of this size fit in the margin.
+const number_size = 12
+const digit_width = 8
+const number_gap = 6
+
 const paper = "#fffdf8"
 const ink = "#33302a"
 const faint_ink = "#7a7365"
 
-// A part of the sheet, which is drawn from (0, 0) below its heading.
-data Section { heading: Text, caption: Text, height: Int, body: Html }
+// A part of the sheet, which is drawn from (0, 0) below its heading. It may reach `headroom` above
+// that point.
+data Section { heading: Text, caption: Text, headroom: Int = 0, height: Int, body: Html }
 
 // Which mold a tile is from, counting from 1, and where the top of that mold has to point.
 data Placement { mold_number: Int, top_points: Side }
@@ -31,12 +37,12 @@ pub fn svg(design: Design) -> Text {
     parts.push("""
       <text x="{margin}" y="{y + 52}" font-size="28">{section.heading}</text>
       <text x="{margin}" y="{y + 80}" font-size="17" fill="{faint_ink}">{section.caption}</text>
-      <g transform="translate({margin} {y + heading_height})">
+      <g transform="translate({margin} {y + heading_height + section.headroom})">
       {section.body}</g>
 
       """)
 
-    y += heading_height + section.height
+    y += heading_height + section.headroom + section.height
   }
 
   var definitions = List<Html>()
@@ -72,7 +78,8 @@ pub fn summary(design: Design) -> Text {
 }
 
 fn wall_section(design: Design) -> Section {
-  (height, body) = draw_cells(design, 100, (x, y, placement) => """
+  width = width_of(design.wall.grid, 100)
+  (height, body) = draw_cells(design, width, (x, y, placement) => """
     <use href="#mold-{placement.mold_number}" transform="{transform(x, y, placement)}"/>
 
     """)
@@ -81,14 +88,52 @@ fn wall_section(design: Design) -> Section {
 }
 
 fn plan_section(design: Design) -> Section {
-  (height, body) = draw_cells(design, 60, (x, y, placement) => """
+  width = width_of(design.wall.grid, 60)
+  (height, squares) = draw_cells(design, width, (x, y, placement) => """
     <use href="#plan-cell" transform="{transform(x, y, placement)}"/><text x="{x}" y="{y + 13}" font-size="40" text-anchor="middle">{placement.mold_number}</text>
 
     """)
 
   caption = "Each square gives a mold's number. Turn the tile so that its top, as drawn above, "
     + "is at the red mark."
-  Section { heading: "The setting plan", caption, height, body }
+  body: Html = "{squares}\n{rulers(design.wall.grid, width)}"
+  Section { heading: "The setting plan", caption, headroom: 20, height, body }
+}
+
+// Numbers the columns above a plan of this width, and the rows to its left. A number may be wider
+// than its square, so a tick points to the one that's meant.
+fn rulers(grid: Grid, width: Int) -> Html {
+  pitch = F64(width) / F64(grid.columns)
+  widest = digit_width * "{grid.columns}".size
+  var numbers = List<Html>(), ticks = ""
+  for column in 0..grid.columns by number_step(pitch, widest + number_gap) {
+    x = (F64(column) + 0.5) * pitch
+    numbers.push("<text x=\"{x}\" y=\"-8\" text-anchor=\"middle\">{column + 1}</text>\n")
+    ticks.add("M{x},0 v-4")
+  }
+
+  for row in 0..grid.rows by number_step(pitch, number_size + number_gap) {
+    y = (F64(row) + 0.5) * pitch
+    numbers.push("<text x=\"-6\" y=\"{y}\" dy=\"4\" text-anchor=\"end\">{row + 1}</text>\n")
+    ticks.add("M0,{y} h-4")
+  }
+
+  """
+    <g font-size="{number_size}" fill="{faint_ink}">
+    {numbers}<path d="{ticks}" fill="none" stroke="{faint_ink}" stroke-width="0.5"/></g>
+    """
+}
+
+// The first of 1, 2, 5, 10, 20 and so on for which that many squares give a number its room.
+fn number_step(pitch: F64, room: Int) -> Int {
+  var power = 1
+  loop {
+    for step in [power, 2 * power, 5 * power] {
+      if F64(step) * pitch >= F64(room) { return step }
+    }
+
+    power *= 10
+  }
 }
 
 fn mold_section(design: Design) -> Section {
@@ -113,16 +158,13 @@ fn mold_section(design: Design) -> Section {
   }
 }
 
-// Draws each cell, given its center in tile units, and returns the height that they all take. A
-// cell is `cell_size` wide on the sheet, or less if the wall wouldn't fit across it.
-fn draw_cells(
-  design: Design,
-  cell_size: Int,
-  draw: fn(Int, Int, Placement) -> Html,
-) -> (Int, Html) {
+// The wall's width on the sheet. A cell is `cell_size` wide, or less if the wall wouldn't fit.
+fn width_of(grid: Grid, cell_size: Int) -> Int { min(cell_size * grid.columns, content_width) }
+
+// Draws each cell, given its center in tile units, and returns the height that they all take.
+fn draw_cells(design: Design, width: Int, draw: fn(Int, Int, Placement) -> Html) -> (Int, Html) {
   grid = design.wall.grid
   cells = cells_of(design).map(cell => draw(cell.x, cell.y, cell.placement))
-  width = min(cell_size * grid.columns, content_width)
   scale = F64(width) / F64(100 * grid.columns)
   body: Html = "<g transform=\"scale({scale})\">\n{cells}</g>"
   ((width * grid.rows).ceil_div(grid.columns), body)

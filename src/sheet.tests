@@ -35,7 +35,13 @@ test "the sheet gives the quantities, and the plan gives each cell's mold" {
     == "3 by 2 tiles from 2 molds. Repeated two-by-two patches: 0 of 2, the fewest in 1 completed layout."
   expect words[4].starts_with("Cast 6 tiles in all.")
   expect words[5..9] == ["Mold 1", "Cast 4", "Mold 2", "Cast 2"]
-  expect words.last_items(6).join(" ") == "1 1 2 1 1 2"
+  expect words[11..17].join(" ") == "1 1 2 1 1 2"
+  expect words[17..].join(" ") == "1 2 3 1 2"  // the columns, and then the rows
+}
+
+test "numbers that would crowd go in round steps" {
+  expect [60.0, 22.0, 21.9, 10.0, 4.0, 0.0012].map(pitch => number_step(pitch, 22))
+    == [1, 1, 2, 5, 10, 20_000]
 }
 
 test "the wall that's drawn is the wall that was laid, and the plan agrees" {

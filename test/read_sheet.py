@@ -93,6 +93,30 @@ def follow_plan(section, molds):
     return wall, dict(used)
 
 
+def check_numbers(sheet, columns, rows):
+    """The plan's numbers are by their own columns and rows, in even steps, and clear of all else."""
+    plan = sheet.findall(SVG + "g")[-1]
+    left, top = numbers_in("translate(# #)", plan.get("transform"))
+    pitch = 100 * numbers_in("scale(#)", plan[0].get("transform"))[0]
+    caption = float(sheet.findall(SVG + "text")[-1].get("y"))
+    size = float(plan[-1].get("font-size"))
+    digit = 0.64 * size  # in a wide font
+    above, beside = [], []
+    for label in plan[-1].findall(SVG + "text"):
+        x, y, number = float(label.get("x")), float(label.get("y")), int(label.text)
+        if y < 0:
+            assert x // pitch + 1 == number and top + y - size > caption + 5
+            above.append(number)
+        else:
+            assert y // pitch + 1 == number and digit * len(label.text) - left <= x < 0
+            beside.append(number)
+    for numbers, count, room in (above, columns, digit * len(str(columns))), (beside, rows, size):
+        step = numbers[1] - 1 if len(numbers) > 1 else count
+        assert numbers == list(range(1, count + 1, step))
+        assert len(numbers) == 1 or step * pitch > room
+        assert step == 1 or step * pitch < 4 * room
+
+
 def check_nothing_is_hidden(sheet):
     """Every square is on the page, and each section is clear of the one above."""
     width, height = numbers_in("0 0 # #", sheet.get("viewBox"))
@@ -117,6 +141,7 @@ def check(columns, rows, mold_limit, edges):
     ran = subprocess.run([os.environ["PROGRAM"], *options], stdout=subprocess.PIPE, check=True)
     sheet = ElementTree.fromstring(ran.stdout)
     check_nothing_is_hidden(sheet)
+    check_numbers(sheet, columns, rows)
 
     definitions = {"#" + group.get("id"): group for group in sheet.find(SVG + "defs")}
     plan_cell = definitions.pop("#plan-cell")
