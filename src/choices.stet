@@ -44,7 +44,9 @@ pub fn Choices.start(grid: Grid, tiles: [Tile]) -> Choices? {
   })
 
   var choices = Choices { grid, tiles: tiles.map(one => sides_of(one)), open, history: [] }
-  if not choices.narrow(List.filled_by(grid.cell_count(), cell => Size(cell))) { return none }
+  var pending = List.filled_by(grid.cell_count(), cell => Size(cell))
+  pending.retain(cell => not grid.is_opening(cell))
+  if not choices.narrow(pending) { return none }
   choices.history.clear()
   choices
 }

@@ -17,11 +17,11 @@ pub fn create(brief: Brief, tries: Count, seed: Int) -> Design {
   claim result.castings.size <= brief.mold_limit
   claim every casting in result.castings {
     casting.quantity > 0
-      and casting.quantity == result.wall.tiles.count(laid => casting.mold.casts(laid))
+      and casting.quantity == result.wall.tiles().count(laid => casting.mold.casts(laid))
   }
 
   // No tile is counted under two molds, and none has an edge that she didn't choose.
-  claim every laid in result.wall.tiles {
+  claim every laid in result.wall.tiles() {
     result.castings.count(casting => casting.mold.casts(laid)) == 1
       and tile.has_only(laid, brief.edges)
   }
@@ -177,20 +177,21 @@ fn least_repetitive(brief: Brief, walls: [Wall]) -> Wall? {
 // The molds that the wall uses, with the number of its tiles that each casts.
 fn castings_for(wall: Wall, molds: [Tile]) -> List<Casting> {
   claim result.size <= molds.size
-  claim every laid in wall.tiles {
+  claim every laid in wall.tiles() {
     result.count(casting => casting.mold.casts(laid)) == molds.count(mold => mold.casts(laid))
   }
 
   claim every casting in result {
-    casting.quantity > 0 and casting.quantity == wall.tiles.count(laid => casting.mold.casts(laid))
+    casting.quantity > 0
+      and casting.quantity == wall.tiles().count(laid => casting.mold.casts(laid))
   }
 
   claim every mold in molds {
-    if wall.tiles.any(laid => mold.casts(laid)) { result.any(casting => casting.mold == mold) }
+    if wall.tiles().any(laid => mold.casts(laid)) { result.any(casting => casting.mold == mold) }
   }
 
   molds
-    .map(mold => Casting { mold, quantity: wall.tiles.count(laid => mold.casts(laid)) })
+    .map(mold => Casting { mold, quantity: wall.tiles().count(laid => mold.casts(laid)) })
     .filter(casting => casting.quantity > 0)
     .sorted_by(casting => -casting.quantity)
 }

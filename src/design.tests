@@ -7,18 +7,18 @@ type FewMolds = Int where 1 <= it <= 10
 
 // Checks a design against the rules in NOTES.md.
 fn expect_rules(brief: Brief, made: Design) {
-  expect is_sound(brief.grid, made.wall.tiles)
+  expect is_sound(brief.grid, made.wall.cells)
   expect made.castings.size <= brief.mold_limit
 
   expect made.layouts.has(made.wall)
   for other in made.layouts {
-    expect is_sound(brief.grid, other.tiles)
+    expect is_sound(brief.grid, other.cells)
     expect slow_repeats(made.wall) <= slow_repeats(other)
   }
 
   // Cast the tiles, and take them from the stock one by one.
   var stock = made.castings.flat_map(casting => List.filled(casting.quantity, casting.mold))
-  for laid in made.wall.tiles {
+  for laid in made.wall.tiles() {
     _ = stock.remove(stock.find_where(cast => cast.turns().has(laid)) else panic("out of stock"))
   }
 
@@ -51,7 +51,7 @@ test "with the usual tries, two molds and two cells are enough for a pattern" (
   set_time_limit(120s)
   if mold_limit == 1 or columns * rows == 1 or edges.all(edge => edge == :blank) { return }
   made = create(Brief { grid: Grid { columns, rows }, edges, mold_limit }, 24, seed)
-  expect made.wall.tiles.any(laid => laid != tile.plain)
+  expect made.wall.tiles().any(laid => laid != tile.plain)
 }
 
 test "a wall with room shows an edge for each mold beyond the first" (
@@ -64,7 +64,7 @@ test "a wall with room shows an edge for each mold beyond the first" (
   set_time_limit(120s)
   edges = Edge.all.filter(edge => edge != :blank and edge != left_out)
   made = create(Brief { grid: Grid { columns, rows }, edges, mold_limit }, 24, seed)
-  shown = edges.count(edge => made.wall.tiles.any(laid => laid.top == edge or laid.left == edge))
+  shown = edges.count(edge => made.wall.tiles().any(laid => laid.top == edge or laid.left == edge))
   expect shown == edges.size or shown >= mold_limit - 1
 }
 
@@ -149,7 +149,7 @@ test "a wide wall with one or two molds isn't left plain" {
   grid = Grid { columns: 400, rows: 24 }
   brief = Brief { grid, edges: [:stem, :stripe], mold_limit: each(1, 2) }
   made = create(brief, 1, 2)
-  expect is_sound(grid, made.wall.tiles)
+  expect is_sound(grid, made.wall.cells)
   expect Set.of(made.castings.map(casting => casting.mold))
     == Set.of(tiles_of(if brief.mold_limit == 1 { "ss.." } else { "s... ...." }))
 }
@@ -158,7 +158,7 @@ test "a wide wall with one or two molds isn't left plain" {
 test "a wide wall with three molds isn't stamped out from one" {
   brief = Brief { grid: Grid { columns: 400, rows: 24 }, edges: Edge.all, mold_limit: 3 }
   made = create(brief, 2, 1)
-  expect is_sound(brief.grid, made.wall.tiles)
+  expect is_sound(brief.grid, made.wall.cells)
   expect made.castings.size > 1 and brief.missing_from(made.wall).size <= 2
 }
 

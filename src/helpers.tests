@@ -21,9 +21,18 @@ pub fn tiles_of(text: Str) -> List<Tile> {
   })
 }
 
+// Reads a shape such as "##. ###", with a word for each row and a dot for each opening.
+pub fn grid_of(text: Str) -> Grid {
+  rows = text.words().list()
+  marks = rows.join("")
+  Grid.cut(rows[0].size, rows.size, cell => marks[cell] == '.')
+}
+
+// Lays the cells in order. A dash stands for an opening.
 pub fn wall_of(grid: Grid, text: Str) -> Wall {
   var built = Wall(grid)
-  for next in tiles_of(text) {
+  for word in text.words() {
+    next: Tile? = if word == "-" { none } else { tiles_of(word)[0] }
     if not built.accepts(next) { panic("the test's tiles should fit") }
     built.lay(next)
   }
@@ -31,32 +40,36 @@ pub fn wall_of(grid: Grid, text: Str) -> Wall {
   built
 }
 
-// Whether these tiles fill the grid, with equal edges at each joint and blank ones all around.
-pub fn is_sound(grid: Grid, tiles: [Tile]) -> Bool {
-  if tiles.size != grid.columns * grid.rows { return false }
-  rows = tiles.chunks(grid.columns).list()
-  for y, row in rows {
-    if row[0].left != :blank or row[row.size - 1].right != :blank { return false }
-    for x in 0..row.size {
-      if x > 0 and row[x - 1].right != row[x].left { return false }
-      if y > 0 and rows[y - 1][x].bottom != row[x].top { return false }
-    }
+// Whether there's a tile in each cell but the openings, with equal edges at each joint and blank
+// ones everywhere else.
+pub fn is_sound(grid: Grid, cells: [Tile?]) -> Bool {
+  if cells.size != grid.columns * grid.rows { return false }
+  var tiles = Map<(Int, Int), Tile>()
+  for cell, content in cells {
+    if (content is none) != (grid.openings.get(cell) == true) { return false }
+    if content is some(laid) { tiles[(cell % grid.columns, cell / grid.columns)] = laid }
   }
 
-  rows[0].all(one => one.top == :blank) and rows[rows.size - 1].all(one => one.bottom == :blank)
+  tiles.all(((x, y), laid) => {
+    laid.top == (tiles.get((x, y - 1))?.bottom else :blank)
+      and laid.right == (tiles.get((x + 1, y))?.left else :blank)
+      and laid.bottom == (tiles.get((x, y + 1))?.top else :blank)
+      and laid.left == (tiles.get((x - 1, y))?.right else :blank)
+  })
 }
 
 // Counts repeats by comparing each patch with every earlier one.
 pub fn slow_repeats(laid: Wall) -> Int {
-  var earlier = List<List<Tile>>(), repeats = 0
+  var earlier = List<List<Tile?>>(), repeats = 0
   for y in 0..laid.grid.rows - 1 {
     for x in 0..laid.grid.columns - 1 {
-      patch: List<Tile> = [
+      patch: List<Tile?> = [
         laid.at(x, y),
         laid.at(x + 1, y),
         laid.at(x, y + 1),
         laid.at(x + 1, y + 1),
       ]
+      if patch.has(none) { continue }
       if earlier.has(patch) { repeats += 1 }
       earlier.push(patch)
     }

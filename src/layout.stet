@@ -7,22 +7,22 @@ import ./wall { Grid, Patch, Wall }
 // A completed wall, and how easy it was to lay.
 pub data Layout {
   wall: Wall,
-  freedom: F64,    // the mean over the cells of ln(the number of tiles to choose from)
+  freedom: F64,    // the mean over the tiles of ln(the number of tiles to choose from)
   dead_ends: Int,  // the number of choices that had to be taken back
 }
 
 // What's needed to return to a cell and try its next tile.
-data Step { mark: Size, option_count: Size, untried: List<Size> }
+data Step { cell: Size, mark: Size, option_count: Size, untried: List<Size> }
 
 // How many times each patch occurs in the part of the wall that's laid.
 type PatchCounts = Map<Patch, Int>
 
 // Enough dead ends for a set that's workable, and few enough to give up soon on one that isn't.
-pub fn usual_patience(grid: Grid) -> Int { 200 + grid.cell_count() / 2 }
+pub fn usual_patience(grid: Grid) -> Int { 200 + grid.tile_count() / 2 }
 
 // Whether the wall fills this grid, with nothing but tiles from these molds.
 pub spec fn is_laid_from(wall: Wall, grid: Grid, molds: [Tile]) -> Bool {
-  wall.grid == grid and wall.is_complete() and every laid in wall.tiles {
+  wall.grid == grid and wall.is_complete() and every laid in wall.tiles() {
     any mold in molds { mold.casts(laid) }
   }
 }
@@ -36,13 +36,18 @@ pub fn lay(grid: Grid, molds: [Tile], patience: Int, edit rng: Rng) -> Layout? {
   var choices = try Choices.start(grid, tiles)
   var wall = Wall(grid), seen = PatchCounts(), steps = List<Step>(), dead_ends = 0
   while not wall.is_complete() {
-    cell = wall.tiles.size
-    if steps.size == cell {
-      untried = options(wall, tiles, choices, seen, edit rng)
-      steps.push(Step { mark: choices.mark(), option_count: untried.size, untried })
+    cell = wall.cells.size
+    if grid.is_opening(cell) {
+      wall.lay(none)
+      continue
     }
 
-    if steps[cell].untried.pop() is some(index) {
+    if steps.last()?.cell != cell {
+      untried = options(wall, tiles, choices, seen, edit rng)
+      steps.push(Step { cell, mark: choices.mark(), option_count: untried.size, untried })
+    }
+
+    if steps[steps.size - 1].untried.pop() is some(index) {
       next = tiles[index]
       if wall.accepts(next) and choices.settle(cell, next) {
         count_patch(edit seen, wall.patch_at(cell, next), 1)
@@ -52,9 +57,9 @@ pub fn lay(grid: Grid, molds: [Tile], patience: Int, edit rng: Rng) -> Layout? {
     } else {
       // No tile works here, so the one before has to change. If there's none, all has been tried.
       lifted = try wall.lift()
-      count_patch(edit seen, wall.patch_at(cell - 1, lifted), -1)
-      steps.truncate(cell)
-      choices.undo_to(steps[cell - 1].mark)
+      count_patch(edit seen, wall.patch_at(wall.cells.size, lifted), -1)
+      _ = steps.pop()
+      choices.undo_to(steps[steps.size - 1].mark)
     }
 
     dead_ends += 1
@@ -74,7 +79,7 @@ fn options(
   seen: PatchCounts,
   edit rng: Rng,
 ) -> List<Size> {
-  cell = wall.tiles.size
+  cell = wall.cells.size
   var allowed = List<(Int, Size)>()
   for index, next in tiles {
     if choices.allows(cell, next) {

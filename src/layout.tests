@@ -1,15 +1,18 @@
-import ./helpers { is_sound, slow_repeats, tiles_of }
+import ./helpers { grid_of, is_sound, slow_repeats, tiles_of }
 
 type Short = Int where 1 <= it <= 3
 type Pick = Int where 0 <= it < 24
 
 // Whether the rest of the wall can be filled, by trying everything with no narrowing.
-fn can_fill(grid: Grid, tiles: [Tile], laid: List<Tile>) -> Bool {
+fn can_fill(grid: Grid, tiles: [Tile], laid: List<Tile?>) -> Bool {
   cell = laid.size
   if cell == grid.columns * grid.rows { return is_sound(grid, laid) }
+  if grid.is_opening(cell) { return can_fill(grid, tiles, laid + [none]) }
+  before = if cell % grid.columns == 0 { none } else { laid[cell - 1] }
+  above = if cell < grid.columns { none } else { laid[cell - grid.columns] }
   tiles.any(next => {
-    next.left == (if cell % grid.columns == 0 { :blank } else { laid[cell - 1].right })
-      and next.top == (if cell < grid.columns { :blank } else { laid[cell - grid.columns].bottom })
+    next.left == (before?.right else :blank)
+      and next.top == (above?.bottom else :blank)
       and can_fill(grid, tiles, laid + [next])
   })
 }
@@ -20,8 +23,8 @@ fn lay_and_compare(grid: Grid, molds: [Tile], seed: Int) -> Layout? {
   found = lay(grid, molds, Int.max_value(), edit rng)
   expect (found is not none) == can_fill(grid, tile.tiles_from(molds), [])
   if found is some(layout) {
-    expect is_sound(grid, layout.wall.tiles)
-    expect layout.wall.tiles.all(laid => molds.any(mold => mold.turns().has(laid)))
+    expect is_sound(grid, layout.wall.cells)
+    expect layout.wall.tiles().all(laid => molds.any(mold => mold.turns().has(laid)))
     expect layout.wall.repeats() == slow_repeats(layout.wall)
   }
 
@@ -36,6 +39,21 @@ test "a layout is found just when there is one" (
 ) {
   pool = tile.possible_molds([:stem, :stripe])
   _ = lay_and_compare(Grid { columns, rows }, picks.map(pick => pool[pick]), seed)
+}
+
+test "around openings too, a layout is found just when there is one" (
+  openings: [Bool; 9],
+  picks: [Pick; 3],
+  seed: Int,
+) {
+  pool = tile.possible_molds([:stem, :stripe])
+  molds = tiles_of(each("s...", "....")) + picks.map(pick => pool[pick])
+  _ = lay_and_compare(Grid.cut(3, 3, cell => openings[cell]), molds, seed)
+}
+
+test "a path runs all around a socket" {
+  found = lay_and_compare(grid_of("### #.# ###"), tiles_of("ss.. s.s."), 1)
+  expect found?.wall.tiles() == tiles_of(".ss. .s.s ..ss  s.s. s.s.  ss.. .s.s s..s")
 }
 
 test "backtracking gets out of dead ends" {

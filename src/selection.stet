@@ -17,10 +17,11 @@ pub data Brief { grid: Grid, edges: List<Edge>, mold_limit: Count }
 // The chosen edges that aren't anywhere on this wall.
 pub fn Brief.missing_from(self, wall: Wall) -> List<Edge> {
   claim every edge: Edge {
-    result.has(edge) == (edge != :blank and @edges.has(edge) and not shows(wall, edge))
+    result.has(edge) == (edge != :blank and @edges.has(edge) and not shows(wall.tiles(), edge))
   }
 
-  @decorated_edges().filter(edge => sides_showing(wall, edge) == 0)
+  tiles = wall.tiles()
+  @decorated_edges().filter(edge => sides_showing(tiles, edge) == 0)
 }
 
 // Whether the wall has every chosen edge, or at least one for each mold that she can afford beyond
@@ -28,11 +29,11 @@ pub fn Brief.missing_from(self, wall: Wall) -> List<Edge> {
 pub fn Brief.has_enough_edges(self, wall: Wall) -> Bool {
   // With five molds no edge may be missing, and with two the wall may not be bare.
   claim if result and @mold_limit >= 5 {
-    every edge in @edges { edge == :blank or shows(wall, edge) }
+    every edge in @edges { edge == :blank or shows(wall.tiles(), edge) }
   }
 
   claim if result and @mold_limit >= 2 and @edges.any(edge => edge != :blank) {
-    any edge: Edge { edge != :blank and shows(wall, edge) }
+    any edge: Edge { edge != :blank and shows(wall.tiles(), edge) }
   }
 
   claim if @missing_from(wall).is_empty() { result }
@@ -170,11 +171,12 @@ fn sample_of(span: Span) -> Span {
 // eye. Above all it should show each chosen edge, then each about as often, in paths that run on.
 pub fn appeal(brief: Brief, wall: Wall) -> F64 {
   edges = brief.decorated_edges()
-  cells = F64(wall.tiles.size)
+  tiles = wall.tiles()
+  cells = F64(tiles.size)
   var score = 0.0
   for edge in edges {
-    share = F64(sides_showing(wall, edge)) / (4.0 * cells)
-    loose_ends = wall.tiles.count(laid => laid.count_of(edge) == 1)
+    share = F64(sides_showing(tiles, edge)) / (4.0 * cells)
+    loose_ends = tiles.count(laid => laid.count_of(edge) == 1)
     score += if share == 0.0 { -100.0 } else { share.ln() / F64(edges.size) }
     score -= 0.9 * F64(loose_ends) / cells
   }
@@ -193,14 +195,14 @@ fn is_ring(patch: Patch) -> Bool {
     and bottom_right.left == edge
 }
 
-fn sides_showing(wall: Wall, edge: Edge) -> Int {
-  claim (result == 0) == not shows(wall, edge)
+fn sides_showing(tiles: [Tile], edge: Edge) -> Int {
+  claim (result == 0) == not shows(tiles, edge)
 
-  wall.tiles.sum(laid => laid.count_of(edge))
+  tiles.sum(laid => laid.count_of(edge))
 }
 
-spec fn shows(wall: Wall, edge: Edge) -> Bool {
-  any laid in wall.tiles {
+spec fn shows(tiles: [Tile], edge: Edge) -> Bool {
+  any laid in tiles {
     laid.top == edge or laid.right == edge or laid.bottom == edge or laid.left == edge
   }
 }

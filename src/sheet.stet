@@ -28,8 +28,8 @@ data Section { heading: Text, caption: Text, headroom: Int = 0, height: Int, bod
 // Which mold a tile is from, counting from 1, and where the top of that mold has to point.
 data Placement { mold_number: Int, top_points: Side }
 
-// A place on the wall, by its center in tile units, and what's set there.
-data Cell { x: Int, y: Int, placement: Placement }
+// A place on the wall, by its center in tile units, and what's set there, unless it's an opening.
+data Cell { x: Int, y: Int, placement: Placement? }
 
 pub fn svg(design: Design) -> Text {
   var parts = List<Html>(), y = 20
@@ -161,10 +161,10 @@ fn mold_section(design: Design) -> Section {
 // The wall's width on the sheet. A cell is `cell_size` wide, or less if the wall wouldn't fit.
 fn width_of(grid: Grid, cell_size: Int) -> Int { min(cell_size * grid.columns, content_width) }
 
-// Draws each cell, given its center in tile units, and returns the height that they all take.
+// Draws each tile, given its center in tile units, and returns the height that they all take.
 fn draw_cells(design: Design, width: Int, draw: fn(Int, Int, Placement) -> Html) -> (Int, Html) {
   grid = design.wall.grid
-  cells = cells_of(design).map(cell => draw(cell.x, cell.y, cell.placement))
+  cells = cells_of(design).filter_map(cell => cell.placement.map(set => draw(cell.x, cell.y, set)))
   scale = F64(width) / F64(100 * grid.columns)
   body: Html = "<g transform=\"scale({scale})\">\n{cells}</g>"
   ((width * grid.rows).ceil_div(grid.columns), body)
@@ -172,7 +172,8 @@ fn draw_cells(design: Design, width: Int, draw: fn(Int, Int, Placement) -> Html)
 
 // What the picture of the wall and the setting plan are both drawn from.
 fn cells_of(design: Design) -> List<Cell> {
-  // Whoever follows the plan sets each place once, with the tile that was laid there.
+  // Whoever follows the plan sets each place once, with the tile that was laid there, and sets
+  // nothing where none was.
   spec grid = design.wall.grid
   claim result.size == grid.columns * grid.rows
   claim every row in 0..grid.rows {
@@ -180,7 +181,10 @@ fn cells_of(design: Design) -> List<Cell> {
       cell = result[row * grid.columns + column]
       cell.x == 100 * column + 50
         and cell.y == 100 * row + 50
-        and gives(cell.placement, design.castings, design.wall.at(column, row))
+        and match design.wall.at(column, row) {
+          some(laid) => cell.placement is some(set) and gives(set, design.castings, laid)
+          none => cell.placement is none
+        }
     }
   }
 
@@ -188,7 +192,7 @@ fn cells_of(design: Design) -> List<Cell> {
   List.filled_by(design.wall.grid.cell_count(), index => Cell {
     x: 100 * (index % columns) + 50,
     y: 100 * (index / columns) + 50,
-    placement: placement_of(design.wall.tiles[index], design.castings),
+    placement: design.wall.cells[index].map(laid => placement_of(laid, design.castings)),
   })
 }
 

@@ -54,7 +54,7 @@ test "the wall that's drawn is the wall that was laid, and the plan agrees" {
 
   uses = tags(sheet, "use")
   expect uses.size == 70 + made.castings.size + 70
-  for cell, laid in made.wall.tiles {
+  for cell, laid in made.wall.tiles() {
     number = attribute(uses[cell], "href").trim_prefix("#mold-").to_int() else panic("no number")
     placed = attribute(uses[cell], "transform")
     center = "translate({cell % 14 * 100 + 50} {cell / 14 * 100 + 50}) rotate("

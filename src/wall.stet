@@ -1,125 +1,157 @@
 // A wall that's laid a tile at a time, and can only ever hold tiles that fit.
-import ./tile { Side, Tile }
+import ./tile { Edge, Side, Tile }
 
 // The limit is far beyond any real wall. It keeps the number of tiles within what a list can index.
 pub type Span = Int where 1 <= it <= 1_000_000
 
-// The shape of a wall. Its cells are numbered in reading order, from 0.
-pub data Grid { columns: Span, rows: Span }
+// The shape of a wall. Its cells are numbered in reading order, from 0. `openings` says of each
+// cell whether it's left without a tile, and is empty for a full rectangle.
+pub data Grid { columns: Span, rows: Span, openings: List<Bool> = [] }
+
+// The grid that has an opening in each cell for which this is true.
+pub fn Grid.cut(columns: Span, rows: Span, is_opening: fn(Size) -> Bool) -> Grid {
+  openings = List.filled_by(columns * rows, cell => is_opening(cell))
+  Grid { columns, rows, openings: if openings.has(true) { openings } else { [] } }
+}
 
 pub fn Grid.cell_count(self) -> Size { @columns * @rows }
 
-// The cell on that side of this one, or none at the outside of the wall.
+pub fn Grid.tile_count(self) -> Int { @cell_count() - @openings.count(is_opening => is_opening) }
+
+pub fn Grid.is_opening(self, cell: Size) -> Bool { cell < @openings.size and @openings[cell] }
+
+// The cell on that side of this one, or none at an opening or the outside of the wall.
 pub fn Grid.neighbor(self, cell: Size, side: Side) -> Size? {
-  match side {
+  beside: Size = match side {
     :top if cell >= @columns => cell - @columns
     :right if cell % @columns < @columns - 1 => cell + 1
     :bottom if cell / @columns < @rows - 1 => cell + @columns
     :left if cell % @columns > 0 => cell - 1
-    else => none
+    else => return none
   }
+
+  if @is_opening(beside) { none } else { beside }
 }
 
-// `tiles` has the cells that are laid so far.
-pub type Wall { pub readonly grid: Grid, pub readonly tiles: List<Tile> }
-  claim @tiles.size <= @grid.cell_count()
-  claim every cell in 0..@tiles.size { fits(@grid, @tiles, cell, @tiles[cell]) }
+// `cells` has those that are laid so far, with none at an opening.
+pub type Wall { pub readonly grid: Grid, pub readonly cells: List<Tile?> }
+  claim @cells.size <= @grid.cell_count()
+  claim every cell in 0..@cells.size { fits(@grid, @cells, cell, @cells[cell]) }
 
-// Whether `tile` agrees with the outside of the wall, and with the tiles that come before `cell`.
-fn fits(grid: Grid, tiles: [Tile], cell: Size, tile: Tile) -> Bool {
-  proved require cell <= tiles.size
+// Whether `content` agrees with the shape of the wall, and with the tiles that come before `cell`.
+fn fits(grid: Grid, cells: [Tile?], cell: Size, content: Tile?) -> Bool {
+  proved require cell <= cells.size
   claim never panics
 
+  tile = content else return grid.is_opening(cell)
   column = cell % grid.columns
   row = cell / grid.columns
-  tile.top == (if cell < grid.columns { :blank } else { tiles[cell - grid.columns].bottom })
-    and tile.left == (if column == 0 { :blank } else { tiles[cell - 1].right })
-    and (column < grid.columns - 1 or tile.right == :blank)
-    and (row < grid.rows - 1 or tile.bottom == :blank)
+  above = if cell < grid.columns { none } else { cells[cell - grid.columns] }
+  before = if column == 0 { none } else { cells[cell - 1] }
+  not grid.is_opening(cell)
+    and tile.top == (above?.bottom else :blank)
+    and tile.left == (before?.right else :blank)
+    and (tile.right == :blank or (column < grid.columns - 1 and not grid.is_opening(cell + 1)))
+    and (tile.bottom == :blank
+      or (row < grid.rows - 1 and not grid.is_opening(cell + grid.columns)))
 }
 
-pub fn Wall.new(grid: Grid) -> Wall { Wall { grid, tiles: [] } }
+pub fn Wall.new(grid: Grid) -> Wall { Wall { grid, cells: [] } }
 
-pub fn Wall.is_complete(self) -> Bool { @tiles.size == @grid.cell_count() }
+pub fn Wall.is_complete(self) -> Bool { @cells.size == @grid.cell_count() }
 
-// Whether this tile can go in the next cell.
-pub fn Wall.accepts(self, tile: Tile) -> Bool {
-  not @is_complete() and fits(@grid, @tiles, @tiles.size, tile)
+// Whether this can go in the next cell. An opening accepts only none.
+pub fn Wall.accepts(self, content: Tile?) -> Bool {
+  not @is_complete() and fits(@grid, @cells, @cells.size, content)
 }
 
-pub fn Wall.lay(edit self, tile: Tile) {
-  proved require @accepts(tile)
+pub fn Wall.lay(edit self, content: Tile?) {
+  proved require @accepts(content)
 
-  @tiles.push(tile)
+  @cells.push(content)
 }
 
-// Takes the last tile off the wall.
-pub fn Wall.lift(edit self) -> Tile? { @tiles.pop() }
+// Takes the last tile off the wall, so that its cell is the next.
+pub fn Wall.lift(edit self) -> Tile? {
+  cell = try @cells.find_last_where(content => content is not none)
+  lifted = @cells[cell]
+  @cells.truncate(cell)
+  lifted
+}
 
-pub fn Wall.at(self, column: Size, row: Size) -> Tile { @tiles[row * @grid.columns + column] }
+// The tiles that are laid, in reading order.
+pub fn Wall.tiles(self) -> List<Tile> {
+  claim every laid: Tile { result.has(laid) == @cells.has(laid) }
+
+  @cells.filter_map(content => content)
+}
+
+pub fn Wall.at(self, column: Size, row: Size) -> Tile? { @cells[row * @grid.columns + column] }
+
+// The edge that a neighbor meets on this side of a place. It's blank if there's no tile there.
+spec fn Wall.edge_at(self, column: Int, row: Int, side: Side) -> Edge {
+  require @is_complete()
+
+  if not (0 <= column < @grid.columns and 0 <= row < @grid.rows) { return :blank }
+  laid = @at(column, row) else return :blank
+  laid.edge(side)
+}
 
 // The rules of a finished wall, as its owner would check them.
 pub proof fn joints_match_and_border_is_blank(wall: Wall, column: Size, row: Size) {
   require wall.is_complete(), column < wall.grid.columns, row < wall.grid.rows
-  claim if column == 0 { wall.at(column, row).left == :blank }
-  claim if row == 0 { wall.at(column, row).top == :blank }
-  claim if column == wall.grid.columns - 1 { wall.at(column, row).right == :blank }
-  claim if row == wall.grid.rows - 1 { wall.at(column, row).bottom == :blank }
-  claim if column > 0 { wall.at(column, row).left == wall.at(column - 1, row).right }
-  claim if row > 0 { wall.at(column, row).top == wall.at(column, row - 1).bottom }
+  claim if wall.at(column, row) is some(laid) {
+    laid.left == wall.edge_at(column - 1, row, :right)
+      and laid.top == wall.edge_at(column, row - 1, :bottom)
+      and laid.right == wall.edge_at(column + 1, row, :left)
+      and laid.bottom == wall.edge_at(column, row + 1, :top)
+  }
+}
+
+pub proof fn only_openings_are_empty(wall: Wall, column: Size, row: Size) {
+  require wall.is_complete(), column < wall.grid.columns, row < wall.grid.rows
+  claim (wall.at(column, row) is none) == wall.grid.is_opening(row * wall.grid.columns + column)
 }
 
 // Two by two tiles, in reading order.
 pub type Patch = [Tile; 4]
 
 // The patch that `tile` makes as the bottom right corner, at `cell`. There's none along the top or
-// the left of the wall.
+// the left of the wall, or if the square has an opening.
 pub fn Wall.patch_at(self, cell: Size, tile: Tile) -> Patch? {
   if cell < @grid.columns or cell % @grid.columns == 0 { return none }
   above = cell - @grid.columns
-  [@tiles[above - 1], @tiles[above], @tiles[cell - 1], tile]
+  [try @cells[above - 1], try @cells[above], try @cells[cell - 1], tile]
 }
 
-// The patch whose top left tile is at this column and row.
-spec fn Wall.patch_from(self, column: Size, row: Size) -> Patch {
-  require @is_complete(), column < @grid.columns - 1, row < @grid.rows - 1
+// The patch whose bottom right tile is at this column and row, if all four places have tiles.
+spec fn Wall.patch_to(self, column: Int, row: Int) -> Patch? {
+  if not (@is_complete() and 0 < column < @grid.columns and 0 < row < @grid.rows) { return none }
+  [
+    try @at(column - 1, row - 1),
+    try @at(column, row - 1),
+    try @at(column - 1, row),
+    try @at(column, row),
+  ]
+}
 
-  [@at(column, row), @at(column + 1, row), @at(column, row + 1), @at(column + 1, row + 1)]
+// The patches whose bottom right tile comes before this cell.
+spec fn Wall.patches_before(self, end: Int) -> [Patch] {
+  range_list(0, end).filter_map(cell => @patch_to(cell % @grid.columns, cell / @grid.columns))
 }
 
 pub fn Wall.patches(self) -> List<Patch> {
   // Each patch of a finished wall is listed once, in reading order, and nothing else is.
-  claim if @is_complete() { result.size == (@grid.columns - 1) * (@grid.rows - 1) }
-  claim if @is_complete() {
-    every row in 0..@grid.rows - 1 {
-      every column in 0..@grid.columns - 1 {
-        result[row * (@grid.columns - 1) + column] == @patch_from(column, row)
-      }
-    }
-  }
+  claim if @is_complete() { result == @patches_before(@grid.cell_count()) }
 
   var patches = List<Patch>()
-  for cell, tile in @tiles {
-    invariant patches.size == @grid.patches_before(cell)
-    invariant if @is_complete() {
-      every row in 0..@grid.rows - 1 {
-        every column in 0..@grid.columns - 1 {
-          position = row * (@grid.columns - 1) + column
-          if position < patches.size { patches[position] == @patch_from(column, row) }
-        }
-      }
-    }
+  for cell, content in @cells {
+    invariant if @is_complete() { patches == @patches_before(cell) }
 
-    if @patch_at(cell, tile) is some(patch) { patches.push(patch) }
+    if content is some(tile) and @patch_at(cell, tile) is some(patch) { patches.push(patch) }
   }
 
   patches
-}
-
-// The number of patches whose bottom right tile comes before this cell.
-spec fn Grid.patches_before(self, cell: Size) -> Int {
-  row = cell / @columns
-  if row == 0 { 0 } else { (row - 1) * (@columns - 1) + max(cell % @columns - 1, 0) }
 }
 
 // The number of patches that are the same as an earlier one.
@@ -153,9 +185,7 @@ spec fn repeats_in(patches: [Patch]) -> Int {
 // A wall is never said to be free of repeats while two places on it look the same.
 pub proof fn no_repeat_is_missed(wall: Wall, one: (Size, Size), other: (Size, Size)) {
   require wall.is_complete(), one != other
-  require one.0 < wall.grid.columns - 1, one.1 < wall.grid.rows - 1
-  require other.0 < wall.grid.columns - 1, other.1 < wall.grid.rows - 1
-  claim if wall.repeats() == 0 {
-    wall.patch_from(one.0, one.1) != wall.patch_from(other.0, other.1)
+  claim if wall.repeats() == 0 and wall.patch_to(one.0, one.1) is some(patch) {
+    wall.patch_to(other.0, other.1) != patch
   }
 }

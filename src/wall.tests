@@ -1,4 +1,4 @@
-import ./helpers { is_sound, slow_repeats, tiles_of, wall_of }
+import ./helpers { grid_of, is_sound, slow_repeats, tiles_of, wall_of }
 
 test "a cell's neighbors stop at the outside" {
   grid = Grid { columns: 3, rows: 2 }
@@ -11,7 +11,7 @@ test "only a tile that fits is accepted" (next: Tile) {
   grid = Grid { columns: 2, rows: 2 }
   started = wall_of(grid, ".sd. ..os dr..")
   expect started.accepts(next) == (next == tiles_of("o..r")[0])
-  expect started.accepts(next) == is_sound(grid, started.tiles + [next])
+  expect started.accepts(next) == is_sound(grid, started.cells + [next])
 }
 
 test "a complete wall accepts nothing until a tile is lifted" {
@@ -38,4 +38,27 @@ test "a turned copy of a patch isn't a repeat" {
 test "a wall that's one tile wide has no patches" {
   expect wall_of(Grid { columns: 1, rows: 5 }, ".... ".repeat(5)).repeats() == 0
   expect wall_of(Grid { columns: 5, rows: 1 }, ".... ".repeat(5)).repeats() == 0
+}
+
+test "a cell's neighbors stop at an opening" {
+  expect Side.all.map(side => grid_of("#.# ##. ###").neighbor(4, side)) == [none, none, 7, 3]
+}
+
+test "an opening takes no tile, and a tile between openings is plain" (next: Tile?) {
+  corners = grid_of("#.# .#. #.#")
+  expect wall_of(corners, "....").accepts(next) == (next is none)
+  expect wall_of(corners, ".... - .... -").accepts(next) == (next == tile.plain)
+}
+
+test "lifting a tile goes back past the openings after it" {
+  var started = wall_of(grid_of(".#..#"), "- .... - -")
+  expect started.lift() == tile.plain
+  expect started.cells.size == 1
+  expect started.lift() is none
+}
+
+test "a square with an opening isn't a patch, and separate pieces share one count" {
+  door = wall_of(grid_of("##.## ##.##"), ".... .... - .... .... ".repeat(2))
+  expect door.patches().size == 2
+  expect door.repeats() == 1 and slow_repeats(door) == 1
 }
