@@ -20,6 +20,7 @@ const number_gap = 6
 const paper = "#fffdf8"
 const ink = "#33302a"
 const faint_ink = "#7a7365"
+const opening_gray = "#b9bec4"
 
 // A part of the sheet, which is drawn from (0, 0) below its heading. It may reach `headroom` above
 // that point.
@@ -73,7 +74,13 @@ pub fn summary(design: Design) -> Text {
   repeats = design.wall.repeats().with_commas()
   patches = design.wall.patches().size.with_commas()
   layouts = design.layouts.size.with_noun("completed layout", "completed layouts")
-  "{grid.columns} by {grid.rows} tiles from {molds}. "
+  size = if grid.has_openings() {
+    "{grid.tile_count().with_noun("tile", "tiles")} in a wall of {grid.columns} by {grid.rows},"
+  } else {
+    "{grid.columns} by {grid.rows} tiles"
+  }
+
+  "{size} from {molds}. "
     + "Repeated two-by-two patches: {repeats} of {patches}, the fewest in {layouts}."
 }
 
@@ -94,8 +101,9 @@ fn plan_section(design: Design) -> Section {
 
     """)
 
-  caption = "Each square gives a mold's number. Turn the tile so that its top, as drawn above, "
+  var caption = "Each square gives a mold's number. Turn the tile so that its top, as drawn above, "
     + "is at the red mark."
+  if design.wall.grid.has_openings() { caption.add(" Openings are gray.") }
   body: Html = "{squares}\n{rulers(design.wall.grid, width)}"
   Section { heading: "The setting plan", caption, headroom: 20, height, body }
 }
@@ -166,8 +174,24 @@ fn draw_cells(design: Design, width: Int, draw: fn(Int, Int, Placement) -> Html)
   grid = design.wall.grid
   cells = cells_of(design).filter_map(cell => cell.placement.map(set => draw(cell.x, cell.y, set)))
   scale = F64(width) / F64(100 * grid.columns)
-  body: Html = "<g transform=\"scale({scale})\">\n{cells}</g>"
+  body: Html = "<g transform=\"scale({scale})\">\n{cells}</g>{shade_openings(grid, scale)}"
   ((width * grid.rows).ceil_div(grid.columns), body)
+}
+
+// Bare paper is so near the color of a plain tile that an opening could pass for one. The openings
+// are all one path, so that no seams divide them into squares.
+fn shade_openings(grid: Grid, scale: F64) -> Html {
+  if not grid.has_openings() { return "" }
+  var outline = ""
+  for row, cells in grid.openings.chunks(grid.columns).list() {
+    var x = 0
+    for run in cells.chunks_by(is_opening => is_opening) {
+      if run[0] { outline.add("M{x},{100 * row}h{100 * run.size}v100H{x}Z") }
+      x += 100 * run.size
+    }
+  }
+
+  "\n<path d=\"{outline}\" transform=\"scale({scale})\" fill=\"{opening_gray}\"/>"
 }
 
 // What the picture of the wall and the setting plan are both drawn from.

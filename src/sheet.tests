@@ -1,5 +1,5 @@
 import html
-import ./helpers { attribute, tags, tiles_of, wall_of }
+import ./helpers { attribute, grid_of, tags, tiles_of, wall_of }
 import ./selection { Brief }
 
 fn small_design() -> Design {
@@ -64,4 +64,29 @@ test "the wall that's drawn is the wall that was laid, and the plan agrees" {
     expect shown == laid
     expect attribute(uses.last_items(70)[cell], "transform") == placed
   }
+}
+
+fn plain_design(shape: Str) -> Design {
+  design.create(Brief { grid: grid_of(shape), edges: [:blank], mold_limit: 1 }, 1, 1)
+}
+
+test "an opening is gray, and has no tile in the picture and no square in the plan" {
+  sheet = svg(plain_design("#.. ..#"))
+  drawn = tags(sheet, "use").map(tag => attribute(tag, "transform"))
+  expect drawn[..2] == ["translate(50 50) rotate(0)", "translate(250 150) rotate(0)"]
+  expect drawn[3..] == drawn[..2]
+  expect sheet.contains("Cast 2 tiles in all.")
+
+  shaded = tags(sheet, "path").filter(tag => attribute(tag, "fill") == opening_gray)
+  expect shaded.size == 2
+  for tag in shaded {
+    expect attribute(tag, "d") == "M100,0h200v100H100ZM0,100h200v100H0Z"
+  }
+}
+
+test "the summary of a wall with openings counts its tiles" {
+  expect summary(plain_design("### ##.")).starts_with("5 tiles in a wall of 3 by 2, from 1 mold. ")
+  expect summary(plain_design(".. #."))
+    == "1 tile in a wall of 2 by 2, from 1 mold. "
+      + "Repeated two-by-two patches: 0 of 0, the fewest in 1 completed layout."
 }

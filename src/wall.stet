@@ -18,6 +18,8 @@ pub fn Grid.cell_count(self) -> Size { @columns * @rows }
 
 pub fn Grid.tile_count(self) -> Int { @cell_count() - @openings.count(is_opening => is_opening) }
 
+pub fn Grid.has_openings(self) -> Bool { @openings.has(true) }
+
 pub fn Grid.is_opening(self, cell: Size) -> Bool { cell < @openings.size and @openings[cell] }
 
 // The cell on that side of this one, or none at an opening or the outside of the wall.
