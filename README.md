@@ -14,6 +14,25 @@ available. Another `--seed` gives another design, and more `--tries` give more l
 `--help` lists the options. A kitchen wall takes about a second. A million tiles took 23 seconds and
 700 MB.
 
+## Windows, cabinets and sockets
+Draw the wall in a text file, with one line for each row, top first. `#` is a tile and `.` is an
+opening:
+
+    ....######....##.#
+    ##################
+    ###..#########.###
+
+    out/tiles --shape kitchen.txt --out wall.svg
+
+The drawing gives the wall's size, up to 1,000,000 each way, so leave out `--columns` and `--rows`.
+Rows and columns with only openings still count. The lines must be of one length, with no other
+characters, and at least one tile in all. They end in LF or CRLF, and empty ones at the end are
+ignored.
+
+Edges beside an opening are blank, so a tile that touches no other is plain, which takes one of your
+molds. Separate pieces share the molds and the count of repeats. On the sheet, openings are empty
+gray areas, and the plan's column and row numbers count them.
+
 ## How it works
 1. It selects molds by laying samples of the wall, changing one mold at a time. It looks for a set
    that repeats little, leaves many choices and shows each chosen edge (src/selection.stet).

@@ -3,6 +3,20 @@ import html
 import ./tile { Edge, Tile }
 import ./wall { Grid, Wall }
 
+// A wall with cabinets, a window, sockets and a narrow strip.
+pub const kitchen = """
+  ......########......###........###.#
+  ......########......###........###.#
+  ......########......###........###.#
+  ......########......###........###.#
+  #######################........###.#
+  #######################........#####
+  ####################################
+  ###..###########.###############.###
+  ####################################
+  ####################################
+  """
+
 table edge_of(letter: u8) -> Edge {
   's'  => :stem
   'd'  => :stripe

@@ -1,35 +1,47 @@
 import cli
 import io
 import ./design
+import ./drawing
 import ./selection { Brief, Count }
 import ./sheet
 import ./tile { Edge }
 import ./wall { Grid, Span }
 
 // Designs a few edge-matched tiles, lays a wall with them, and writes an SVG of both.
+// For a wall with openings, draw it in a text file and pass that to --shape. Write one line for
+// each row, top first and all of one length, with # for a tile and . for an opening.
 data Options {
-  edges: List<Edge>,   // the edge types to use beside blank (stem and stripe, if there are none)
-  molds: Count = 8,    // the most molds that you can afford
-  columns: Span = 12,  // the wall's width in tiles
-  rows: Span = 8,      // the wall's height in tiles
-  tries: Count = 24,   // how many times to try laying the wall
-  seed: Int = 1,       // another number gives another design
-  out: cli.File?,      // where to save the SVG, in place of printing it
+  edges: List<Edge>,  // the edge types to use beside blank (stem and stripe, if there are none)
+  molds: Count = 8,   // the most molds that you can afford
+  columns: Span?,     // the wall's width in tiles, 12 by default
+  rows: Span?,        // the wall's height in tiles, 8 by default
+  shape: cli.File?,   // a drawing of the wall, in place of --columns and --rows
+  tries: Count = 24,  // how many times to try laying the wall
+  seed: Int = 1,      // another number gives another design
+  out: cli.File?,     // where to save the SVG, in place of printing it
 }
+  where shape is none or (columns is none and rows is none),
+    "--shape can't be used with --columns or --rows"
 
 Options is cli.Cli {
   edges as "EDGE",
   molds as "-m --molds",
   columns as "-c --columns",
   rows as "-r --rows",
+  shape as "--shape FILE",
   tries as "-t --tries",
   seed as "-s --seed",
   out as "-o --out"
 }
 
+fn Options.grid(self) -> Grid {
+  file = @shape else return Grid { columns: @columns else 12, rows: @rows else 8 }
+  drawing.parse(io.read(file.path()))
+}
+
 fn Options.brief(self) -> Brief {
   Brief {
-    grid: Grid { columns: @columns, rows: @rows },
+    grid: @grid(),
     edges: if @edges.is_empty() { [:stem, :stripe] } else { @edges },
     mold_limit: @molds,
   }
@@ -39,8 +51,13 @@ fn main() -> u8 {
   // The limits that the design is proved to keep are the ones on the command line.
   claim before design.create(asked, tries, seed) {
     any cli.read<Options> returned given {
-      asked.grid.columns == given.columns
-        and asked.grid.rows == given.rows
+      is_her_wall = if given.shape is none {
+        asked.grid == Grid { columns: given.columns else 12, rows: given.rows else 8 }
+      } else {
+        any io.read returned contents { drawing.parse(contents) returned asked.grid }
+      }
+
+      is_her_wall
         and asked.mold_limit == given.molds
         and asked.edges == (if given.edges.is_empty() { [:stem, :stripe] } else { given.edges })
         and tries == given.tries
@@ -52,7 +69,13 @@ fn main() -> u8 {
   claim before sheet.svg(drawn) { design.create returned drawn }
 
   options = cli.read<Options>("tiles") catch e { return cli.report(e) }
-  brief = options.brief()
+  brief = options.brief() catch e {
+    return match e {
+      io.Error(reason) => io.report(1, "tiles: {reason}")
+      drawing.Fault(fault) => io.report(2, "tiles: --shape: {fault}")
+    }
+  }
+
   made = design.create(brief, options.tries, options.seed)
   io.save_or_print(options.out?.path(), add => add(sheet.svg(made))) catch e {
     return io.report(1, "tiles: {e}")

@@ -1,5 +1,6 @@
 // These tests run the real main on a simulated machine.
-import server/scenarios { CommandResult, read_file, run_command }
+import server/scenarios { CommandResult, read_file, run_command, write_file }
+import ./helpers { kitchen }
 
 fn with_tool(scene: fn()) { scenarios.run(main, autostart: false, scene) }
 
@@ -62,5 +63,73 @@ test "a sheet that can't be saved is an error" with scenarios {
       exit_code: 1,
       stderr: "tiles: \"missing/w.svg\": no such file or folder\n",
     }
+  })
+}
+
+// Designs the wall in a drawing, and returns what's said about it.
+fn report_on(shape: Str, options: Str) -> Text {
+  write_file("shape.txt", shape)
+  ran = run_command("{options} --shape shape.txt --out wall.svg")
+  expect ran.exit_code == 0 and ran.stdout == ""
+  ran.stderr
+}
+
+test "--shape designs the wall that's drawn" with scenarios {
+  with_tool(() => {
+    expect report_on(kitchen, "").starts_with("255 tiles in a wall of 36 by 10, from ")
+    expect report_on(kitchen, "ribbon beads --molds 6 --seed 4").contains("of 185, the fewest in")
+    expect report_on(".......\r\n####.##\r\n#.##.##\r\n####.##\r\n\r\n", "blank").starts_with(
+      "17 tiles in a wall of 7 by 4, from 1 mold. Repeated two-by-two patches: 3 of 4,"
+    )
+    expect report_on("#.#\n.#.\n#.#", "")
+      .starts_with("5 tiles in a wall of 3 by 3, from 1 mold. Repeated two-by-two patches: 0 of 0,")
+  })
+}
+
+test "a drawing without openings gives the same sheet and summary as its size" with scenarios {
+  with_tool(() => {
+    write_file("full.txt", "############\n".repeat(8))
+    ran = run_command("--molds 3 --shape full.txt")
+    expect ran == run_command("--molds 3 --columns 12 --rows 8")
+    expect ran.stderr.starts_with(
+      "12 by 8 tiles from 3 molds. Repeated two-by-two patches: 7 of 77,"
+    )
+  })
+}
+
+test "--shape is refused with --columns or --rows, even at their defaults" with scenarios {
+  with_tool(() => {
+    write_file("full.txt", "############\n".repeat(8))
+    for size in ["--columns 12", "--rows 8", "-c 3 -r 3"] {
+      expect run_command("--shape full.txt {size}")
+        == refusal("--shape can't be used with --columns or --rows")
+    }
+  })
+}
+
+test "a faulty or missing drawing prints no sheet, and leaves --out as it was" with scenarios {
+  with_tool(() => {
+    write_file("short.txt", "####\n#..#\n###\n##x#\n")
+    write_file("wall.svg", "an earlier sheet")
+    for out in ["", "--out wall.svg"] {
+      expect run_command("--shape short.txt {out}") == CommandResult {
+        exit_code: 2,
+        stderr: "tiles: --shape: line 3 is 3 long, but the first is 4\n",
+      }
+
+      expect run_command("--shape nowhere.txt {out}") == CommandResult {
+        exit_code: 1,
+        stderr: "tiles: \"nowhere.txt\": no such file or folder\n",
+      }
+    }
+
+    expect read_file("wall.svg") == "an earlier sheet"
+  })
+}
+
+test "--help explains the drawing" with scenarios {
+  with_tool(() => {
+    help = run_command("--help").stdout
+    expect help.contains("--shape FILE") and help.contains("# for a tile and . for an opening")
   })
 }
