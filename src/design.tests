@@ -1,4 +1,4 @@
-import ./helpers { is_sound, slow_repeats, tiles_of, wall_of }
+import ./helpers { grid_of, is_sound, kitchen, slow_repeats, tiles_of, wall_of }
 import ./tile { Edge }
 
 type Short = Int where 1 <= it <= 5
@@ -39,6 +39,27 @@ test "any brief gets a design that keeps the rules" (
   set_time_limit(120s)
   brief = Brief { grid: Grid { columns, rows }, edges, mold_limit }
   expect_rules(brief, create(brief, 4, seed))
+}
+
+test "any shape gets a design that keeps the rules" (
+  columns: Short,
+  rows: Short,
+  openings: [Bool; 25],
+  edges: List<Edge>,
+  mold_limit: FewMolds,
+  seed: Int,
+) {
+  set_time_limit(120s)
+  brief = Brief { grid: Grid.cut(columns, rows, cell => openings[cell]), edges, mold_limit }
+  expect_rules(brief, create(brief, 4, seed))
+}
+
+test "the kitchen shows both edges, with at most 5 repeats" {
+  set_time_limit(120s)
+  brief = Brief { grid: grid_of(kitchen), edges: [:stem, :stripe], mold_limit: 8 }
+  made = create(brief, 24, each(1..=10))
+  expect_rules(brief, made)
+  expect slow_repeats(made.wall) <= 5 and brief.missing_from(made.wall).is_empty()
 }
 
 test "with the usual tries, two molds and two cells are enough for a pattern" (

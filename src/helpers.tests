@@ -1,7 +1,7 @@
 // Plain versions of the rules, written from SPEC.md, and ways to write tiles and to read pictures.
 import html
 import ./tile { Edge, Tile }
-import ./wall { Grid, Wall }
+import ./wall { Grid, Span, Wall }
 
 // A wall with cabinets, a window, sockets and a narrow strip.
 pub const kitchen = """
@@ -40,6 +40,11 @@ pub fn grid_of(text: Str) -> Grid {
   rows = text.words().list()
   marks = rows.join("")
   Grid.cut(rows[0].size, rows.size, cell => marks[cell] == '.')
+}
+
+// The shape that has a tile at each column and row for which this is true.
+pub fn grid_where(columns: Span, rows: Span, has_tile: fn(Int, Int) -> Bool) -> Grid {
+  Grid.cut(columns, rows, cell => not has_tile(cell % columns, cell / columns))
 }
 
 // Lays the cells in order. A dash stands for an opening.

@@ -2,12 +2,12 @@
 // at a time.
 import random { Rng }
 import ./layout { Layout }
+import ./sample
 import ./tile { Edge, Tile }
-import ./wall { Grid, Patch, Span, Wall }
+import ./wall { Grid, Patch, Wall }
 
 const climbs = 8
 const steps_per_climb = 600
-const sample_span = 20
 
 pub type Count = Int where it >= 1
 
@@ -67,8 +67,9 @@ pub fn shortlist(brief: Brief, edit rng: Rng) -> List<List<Tile>> {
   }
 
   pool = tile.possible_molds(brief.edges)
+  part = sample.of(brief.grid)
   var records: List<List<Tile>> = [[tile.plain], reserve(brief)]
-  var best = trial(brief, [tile.plain], edit rng)
+  var best = trial(brief, [tile.plain], part, edit rng)
   for _ in 0..climbs {
     invariant every listed in records { is_allowed(listed, brief) }
     invariant records.size >= 2
@@ -87,7 +88,7 @@ pub fn shortlist(brief: Brief, edit rng: Rng) -> List<List<Tile>> {
       invariant every trial returned other_score { not (other_score > best) }
 
       changed = vary(molds, pool, brief, edit rng)
-      changed_score = trial(brief, changed, edit rng)
+      changed_score = trial(brief, changed, part, edit rng)
       if changed_score < score { continue }
       molds = changed
       score = changed_score
@@ -150,21 +151,14 @@ fn add_any(edit molds: List<Tile>, pool: [Tile], edit rng: Rng) {
 }
 
 // Scores a set by one sample. Higher is better.
-fn trial(brief: Brief, molds: [Tile], edit rng: Rng) -> F64 {
-  grid = Grid { columns: sample_of(brief.grid.columns), rows: sample_of(brief.grid.rows) }
-  sample =
-    layout.lay(grid, molds, layout.usual_patience(grid), edit rng) else return -F64.infinity()
+fn trial(brief: Brief, molds: [Tile], part: Grid, edit rng: Rng) -> F64 {
+  laid = layout.lay(part, molds, layout.usual_patience(part), edit rng) else return -F64.infinity()
 
-  cells = F64(grid.cell_count())
-  appeal(brief, sample.wall)
-    + sample.freedom
-    - 8.0 * F64(sample.wall.repeats()) / cells
-    - F64(sample.dead_ends) / cells
-}
-
-// A sample is odd or even as the wall is, because some sets only fill one or the other.
-fn sample_of(span: Span) -> Span {
-  if span <= sample_span { span } else { sample_span + span % 2 }
+  tiles = F64(part.tile_count())
+  appeal(brief, laid.wall)
+    + laid.freedom
+    - 8.0 * F64(laid.wall.repeats()) / tiles
+    - F64(laid.dead_ends) / tiles
 }
 
 // How well a wall answers the brief, repeats aside. Higher is better, and the weights were set by

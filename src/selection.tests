@@ -29,10 +29,6 @@ test "the reserve lays a wide wall without a dead end, and shows an edge for eac
   expect brief.missing_from(laid.wall).size == max(5 - brief.mold_limit, 0)
 }
 
-test "a sample is odd or even as the wall is" (span: Span) {
-  expect sample_of(span) % 2 == span % 2 and sample_of(span) <= min(span, 21)
-}
-
 test "a wall with every chosen edge is preferred, and then one without loose ends" {
   ring = wall_of(square.grid, ".ss. ..ss ss.. s..s")
   dashes = wall_of(square.grid, ".s.. ...s .d.. ...d")

@@ -1,0 +1,66 @@
+// Chooses the part of a wall on which sets of molds are compared.
+import ./tile { Side }
+import ./wall { Grid, Span }
+
+const sample_span = 20
+const most_tiles = (sample_span + 1) * (sample_span + 1)
+
+// Openings are quicker to pass than tiles are to lay, but they aren't free.
+const most_cells = 10 * most_tiles
+
+// The whole of a small wall, or else the part that has the most room for a pattern.
+pub fn of(grid: Grid) -> Grid {
+  columns = span_of(grid.columns)
+  rows = span_of(grid.rows)
+  if not grid.has_openings() { return Grid { columns, rows } }
+  if grid.tile_count() <= most_tiles and grid.cell_count() <= most_cells { return grid }
+
+  var parts = List<Grid>()
+  for top in starts(grid.rows - rows) {
+    for left in starts(grid.columns - columns) {
+      parts.push(part_of(grid, top * grid.columns + left, columns, rows))
+    }
+  }
+
+  parts.max_by(part => room_in(part)) else panic("there's a part at the top left")
+}
+
+// A sample is odd or even as the wall is, because some sets only fill one or the other.
+fn span_of(span: Span) -> Span {
+  if span <= sample_span { span } else { sample_span + span % 2 }
+}
+
+// Parts overlap by half, so that no small piece of the wall falls between two.
+fn starts(last: Size) -> List<Int> {
+  stride = sample_span / 2
+  List.filled_by(last.ceil_div(stride) + 1, index => min(index * stride, last))
+}
+
+// The part of this size whose top left is the cell `corner`. A tile that the cut leaves on its own
+// is dropped, since it would call for a plain mold that the wall may not need.
+fn part_of(grid: Grid, corner: Size, columns: Span, rows: Span) -> Grid {
+  cells = List.filled_by(columns * rows, at => corner + at / columns * grid.columns + at % columns)
+  part = Grid.cut(columns, rows, at => grid.is_opening(cells[at]))
+  Grid.cut(columns, rows, at => {
+    part.is_opening(at) or (is_alone(part, at) and not is_alone(grid, cells[at]))
+  })
+}
+
+fn is_alone(grid: Grid, cell: Size) -> Bool {
+  Side.all.all(side => grid.neighbor(cell, side) is none)
+}
+
+// The numbers of patches, of joints and of tiles, which matter in that order.
+fn room_in(grid: Grid) -> (Int, Int, Int) {
+  var patches = 0, joints = 0
+  for cell in 0..grid.cell_count() {
+    if grid.is_opening(cell) { continue }
+    has_right = grid.neighbor(cell, :right) is not none
+    if has_right { joints += 1 }
+    below = grid.neighbor(cell, :bottom) else continue
+    joints += 1
+    if has_right and grid.neighbor(below, :right) is not none { patches += 1 }
+  }
+
+  (patches, joints, grid.tile_count())
+}
