@@ -1,4 +1,4 @@
-// Chooses the part of a wall on which sets of molds are compared.
+// Small stand-ins for a wall, on which thousands of sets of molds can be tried.
 import ./tile { Side }
 import ./wall { Grid, Span }
 
@@ -8,8 +8,20 @@ const most_tiles = (sample_span + 1) * (sample_span + 1)
 // Openings are quicker to pass than tiles are to lay, but they aren't free.
 const most_cells = 10 * most_tiles
 
+// A miniature shortens no stretch to less than this, which has to be even.
+const shortest_run = 8
+
+// There's a miniature if the part leaves out some of a shape with openings.
+pub data Samples { part: Grid, miniature: Grid? }
+
+pub fn Samples.new(grid: Grid) -> Samples {
+  part = roomiest_part(grid)
+  is_partial = grid.has_openings() and part != grid
+  Samples { part, miniature: if is_partial { miniature_of(grid) } else { none } }
+}
+
 // The whole of a small wall, or else the part that has the most room for a pattern.
-pub fn of(grid: Grid) -> Grid {
+fn roomiest_part(grid: Grid) -> Grid {
   columns = span_of(grid.columns)
   rows = span_of(grid.rows)
   if not grid.has_openings() { return Grid { columns, rows } }
@@ -63,4 +75,26 @@ fn room_in(grid: Grid) -> (Int, Int, Int) {
   }
 
   (patches, joints, grid.tile_count())
+}
+
+// The whole shape, with its long stretches shortened. It still has every piece, notch and strip,
+// and makes none narrow that wasn't.
+fn miniature_of(grid: Grid) -> Grid {
+  columns = kept_lines(grid.columns, grid.rows, (x, y) => grid.is_opening(y * grid.columns + x))
+  rows = kept_lines(grid.rows, grid.columns, (y, x) => grid.is_opening(y * grid.columns + x))
+  Grid.cut(columns.size, rows.size, cell => {
+    grid.is_opening(rows[cell / columns.size] * grid.columns + columns[cell % columns.size])
+  })
+}
+
+// Which of `count` rows or columns to keep, given whether a line has an opening at some place along
+// it. A run of equal lines loses them in pairs, so that it stays odd or even.
+fn kept_lines(count: Span, length: Span, is_opening: fn(Size, Size) -> Bool) -> List<Size> {
+  lines = List.filled_by(count, line => Size(line))
+  var kept = List<Size>()
+  for run in lines.chunks_by(line => List.filled_by(length, place => is_opening(line, place))) {
+    kept.extend(run.first_items(shortest_run + run.size % 2))
+  }
+
+  kept
 }

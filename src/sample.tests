@@ -5,18 +5,18 @@ test "a sample is odd or even as the wall is" (span: Span) {
 }
 
 test "a small wall with openings is its own sample" {
-  expect of(grid_of(kitchen)) == grid_of(kitchen)
+  expect Samples(grid_of(kitchen)) == Samples { part: grid_of(kitchen), miniature: none }
 }
 
 test "a larger wall is sampled where it's solid, wherever that is" {
   (left, top) = each((0, 0), (44, 0), (20, 10), (44, 26))
   grid = grid_where(64, 46, (x, y) => (0 <= x - left < 20 and 0 <= y - top < 20) or y == 3)
-  expect of(grid) == Grid { columns: 20, rows: 20 }
+  expect roomiest_part(grid) == Grid { columns: 20, rows: 20 }
 }
 
 test "a few patches count for more than many strips" {
   grid = grid_where(100, 20, (x, y) => if x < 60 { x % 2 == 0 } else { x >= 95 and y < 5 })
-  expect room_in(of(grid)) == (16, 40, 25)
+  expect room_in(roomiest_part(grid)) == (16, 40, 25)
 }
 
 test "a part keeps the wall's lone tiles, and makes none of its own" {
@@ -26,6 +26,17 @@ test "a part keeps the wall's lone tiles, and makes none of its own" {
 test "a sample finds the only tiles in a large drawing" {
   count = each(1, 2)
   first = each(0, 19, 98)
-  expect of(grid_where(100, 100, (x, y) => y == 59 and 0 <= x - first < count)).tile_count()
+  expect roomiest_part(grid_where(100, 100, (x, y) => y == 59 and 0 <= x - first < count))
+      .tile_count()
     == count
+}
+
+test "a miniature keeps a notch, a strip and a lone tile, and each stretch stays odd or even" {
+  grid = grid_where(153, 61, (x, y) => {
+    (x < 100 and (x, y) != (0, 60)) or (x < 151 and y == 0) or (x, y) == (152, 60)
+  })
+
+  expect Samples(grid).miniature == grid_where(21, 11, (x, y) => {
+    (x < 10 and (x, y) != (0, 10)) or (x < 19 and y == 0) or (x, y) == (20, 10)
+  })
 }

@@ -2,7 +2,7 @@
 // at a time.
 import random { Rng }
 import ./layout { Layout }
-import ./sample
+import ./sample { Samples }
 import ./tile { Edge, Tile }
 import ./wall { Grid, Patch, Wall }
 
@@ -67,9 +67,9 @@ pub fn shortlist(brief: Brief, edit rng: Rng) -> List<List<Tile>> {
   }
 
   pool = tile.possible_molds(brief.edges)
-  part = sample.of(brief.grid)
+  samples = Samples(brief.grid)
   var records: List<List<Tile>> = [[tile.plain], reserve(brief)]
-  var best = trial(brief, [tile.plain], part, edit rng)
+  var best = trial(brief, [tile.plain], samples, -F64.infinity(), edit rng)
   for _ in 0..climbs {
     invariant every listed in records { is_allowed(listed, brief) }
     invariant records.size >= 2
@@ -88,7 +88,7 @@ pub fn shortlist(brief: Brief, edit rng: Rng) -> List<List<Tile>> {
       invariant every trial returned other_score { not (other_score > best) }
 
       changed = vary(molds, pool, brief, edit rng)
-      changed_score = trial(brief, changed, part, edit rng)
+      changed_score = trial(brief, changed, samples, score, edit rng)
       if changed_score < score { continue }
       molds = changed
       score = changed_score
@@ -150,15 +150,22 @@ fn add_any(edit molds: List<Tile>, pool: [Tile], edit rng: Rng) {
   tile.add_mold(edit molds, pool[rng.below(pool.size)])
 }
 
-// Scores a set by one sample. Higher is better.
-fn trial(brief: Brief, molds: [Tile], part: Grid, edit rng: Rng) -> F64 {
+// Scores a set by one sample. Higher is better. Where there's a miniature, a set only gets a score
+// if it beats `to_beat` and then fills that too, since a ragged shape's is too large to lay often.
+fn trial(brief: Brief, molds: [Tile], samples: Samples, to_beat: F64, edit rng: Rng) -> F64 {
+  part = samples.part
   laid = layout.lay(part, molds, layout.usual_patience(part), edit rng) else return -F64.infinity()
 
   tiles = F64(part.tile_count())
-  appeal(brief, laid.wall)
+  score = appeal(brief, laid.wall)
     + laid.freedom
     - 8.0 * F64(laid.wall.repeats()) / tiles
     - F64(laid.dead_ends) / tiles
+
+  whole = samples.miniature else return score
+  passes =
+    score > to_beat and layout.lay(whole, molds, layout.usual_patience(whole), edit rng) is not none
+  if passes { score } else { -F64.infinity() }
 }
 
 // How well a wall answers the brief, repeats aside. Higher is better, and the weights were set by

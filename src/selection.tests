@@ -1,4 +1,4 @@
-import ./helpers { wall_of }
+import ./helpers { grid_where, wall_of }
 
 const square = Brief { grid: Grid { columns: 2, rows: 2 }, edges: [:stem, :stripe], mold_limit: 8 }
 
@@ -18,6 +18,17 @@ test "the first set fills the wall and shows each chosen edge" {
   var rng = random.new(1)
   molds = shortlist(brief, edit rng)[0]
   laid = layout.lay(brief.grid, molds, 10_000, edit rng) else panic("its sample was this wall")
+  expect brief.missing_from(laid.wall).is_empty()
+}
+
+test "the first set suits a lone tile or a strip that's far from where it was scored" {
+  set_time_limit(120s)
+  length = each(1, 19)
+  grid = grid_where(42, 22, (x, y) => (x < 40 and y < 20) or (y == 21 and x >= 42 - length))
+  brief = Brief { ..square, grid, mold_limit: each(4, 8) }
+  var rng = random.new(1)
+  molds = shortlist(brief, edit rng)[0]
+  laid = layout.lay(grid, molds, 10_000, edit rng) else panic("it filled the miniature")
   expect brief.missing_from(laid.wall).is_empty()
 }
 

@@ -136,8 +136,30 @@ def check_nothing_is_hidden(sheet):
     assert bottom <= height
 
 
-def check(columns, rows, mold_limit, edges):
-    options = f"--columns {columns} --rows {rows} --molds {mold_limit} {edges}".split()
+def shaded_places(section):
+    """The places that are painted gray, as openings."""
+    places = set()
+    for path in section.findall(SVG + "path"):
+        assert path.get("fill") == "#b9bec4" and path.get("transform") == section[0].get("transform")
+        for run in path.get("d").split("Z")[:-1]:
+            x, y, width, back = (int(n) // 100 for n in numbers_in("M#,#h#v100H#", run))
+            assert back == x
+            places |= {(x + step, y) for step in range(width)}
+    return places
+
+
+def check(columns, rows, mold_limit, edges, has_tile=None):
+    """Checks a rectangle, or the shape that `has_tile` draws in it. Returns the number of repeats."""
+    places = drawn = {(x, y) for x in range(columns) for y in range(rows)}
+    size = f"--columns {columns} --rows {rows}"
+    if has_tile:
+        drawn = {place for place in places if has_tile(*place)}
+        size = "--shape shape.txt"
+        with open("shape.txt", "w") as file:
+            for y in range(rows):
+                print("".join("#" if (x, y) in drawn else "." for x in range(columns)), file=file)
+
+    options = f"{size} --molds {mold_limit} {edges}".split()
     ran = subprocess.run([os.environ["PROGRAM"], *options], stdout=subprocess.PIPE, check=True)
     sheet = ElementTree.fromstring(ran.stdout)
     check_nothing_is_hidden(sheet)
@@ -158,7 +180,8 @@ def check(columns, rows, mold_limit, edges):
     assert mark and all(y < -abs(x) for x, y in mark)
 
     wall, used = follow_plan(plan_section, molds)
-    assert set(wall) == {(x, y) for x in range(columns) for y in range(rows)}
+    assert set(wall) == drawn
+    assert shaded_places(wall_section) == shaded_places(plan_section) == places - drawn
     assert used == quantities
     assert wall == read_wall(wall_section, pictures)
 
@@ -169,17 +192,31 @@ def check(columns, rows, mold_limit, edges):
         assert tile[BOTTOM] == wall.get((x, y + 1), outside)[TOP]
         assert tile[LEFT] == wall.get((x - 1, y), outside)[RIGHT]
 
-    patches = [
-        (wall[x, y], wall[x + 1, y], wall[x, y + 1], wall[x + 1, y + 1])
-        for x in range(columns - 1)
-        for y in range(rows - 1)
-    ]
+    squares = [[(x, y), (x + 1, y), (x, y + 1), (x + 1, y + 1)] for x, y in wall]
+    patches = [tuple(map(wall.get, square)) for square in squares if drawn.issuperset(square)]
+    repeats = len(patches) - len(set(patches))
     words = "\n".join(text.text for text in sheet.findall(SVG + "text")).replace(",", "")
-    assert f"patches: {len(patches) - len(set(patches))} of {len(patches)} " in words
-    assert f"Cast {columns * rows} tile" in words
+    assert f"patches: {repeats} of {len(patches)} " in words
+    assert f"Cast {len(drawn)} tile" in words
+    return repeats
 
 
 check(12, 8, 8, "stem stripe")
 check(1, 40, 3, "beads")
 check(9, 7, 200, "stem stripe beads ribbon")
 check(301, 200, 8, "stem stripe ribbon")
+
+# A door under a row of openings, and a large wall with windows and a lone tile.
+check(9, 5, 4, "ribbon beads", lambda x, y: y > 0 and x != 4)
+check(202, 100, 8, "stem stripe", lambda x, y: (x % 50 < 30 or y % 40 < 25) if x < 200 else x - y == 201)
+
+# None of these may dull a wall of 40 by 24. That has up to some 15 repeats by itself, and over 400
+# with the reserve's dashes.
+for has_tile in [
+    lambda x, y: x >= 25 and (x, y) != (64, 23),  # a notch
+    lambda x, y: x >= 25 or (x, y) == (0, 0),  # a lone tile before it
+    lambda x, y: x < 40 or (x, y) == (64, 23),  # a lone tile after it
+    lambda x, y: x >= 25 or y == 3,  # a strip that joins it
+    lambda x, y: x < 40 or (x == 50 and y > 0),  # a strip on its own
+]:
+    assert check(65, 24, 8, "stem stripe", has_tile) <= 20
