@@ -51,8 +51,9 @@ pub fn Choices.start(grid: Grid, tiles: [Tile]) -> Choices? {
   choices
 }
 
-pub fn Choices.allows(self, cell: Size, tile: Tile) -> Bool {
-  is_within(sides_of(tile), @open[cell])
+// Whether the cell can take the tile at this index, of those that `start` was given.
+pub fn Choices.allows(self, cell: Size, index: Size) -> Bool {
+  is_within(@tiles[index], @open[cell])
 }
 
 // Settles a cell on a tile that it allows. Returns false, and changes nothing, if that would leave

@@ -1,7 +1,7 @@
 import ./helpers { tiles_of }
 
 fn allowed(choices: Choices, cell: Size, tiles: [Tile]) -> List<Tile> {
-  tiles.filter(one => choices.allows(cell, one))
+  tiles.filter(one => tiles.find(one) is some(index) and choices.allows(cell, index))
 }
 
 test "the border alone can decide every cell" {

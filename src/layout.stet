@@ -35,6 +35,7 @@ pub fn lay(grid: Grid, molds: [Tile], patience: Int, edit rng: Rng) -> Layout? {
   tiles = tile.tiles_from(molds)
   var choices = try Choices.start(grid, tiles)
   var wall = Wall(grid), seen = PatchCounts(), steps = List<Step>(), dead_ends = 0
+  steps.reserve(grid.tile_count())
   while not wall.is_complete() {
     cell = wall.cells.size
     if grid.is_opening(cell) {
@@ -81,8 +82,9 @@ fn options(
 ) -> List<Size> {
   cell = wall.cells.size
   var allowed = List<(Int, Size)>()
+  allowed.reserve(tiles.size)
   for index, next in tiles {
-    if choices.allows(cell, next) {
+    if choices.allows(cell, index) {
       allowed.push((times_seen(seen, wall.patch_at(cell, next)), index))
     }
   }

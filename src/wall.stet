@@ -147,6 +147,7 @@ pub fn Wall.patches(self) -> List<Patch> {
   claim if @is_complete() { result == @patches_before(@grid.cell_count()) }
 
   var patches = List<Patch>()
+  patches.reserve(@cells.size)
   for cell, content in @cells {
     invariant if @is_complete() { patches == @patches_before(cell) }
 
