@@ -108,7 +108,7 @@ fn from_first_workable(brief: Brief, sets: [List<Tile>], tries: Count, edit rng:
 // Whether the wall is laid from these molds and counted by them, and is the best of the layouts.
 spec fn is_made_from(design: Design, grid: Grid, molds: [Tile]) -> Bool {
   is_laid_from(design.wall, grid, molds)
-    and design.castings == castings_for(design.wall, molds)
+    and design.castings == castings_for(design.wall.tiles(), molds)
     and design.layouts.has(design.wall)
     and every other in design.layouts { design.wall.repeats() <= other.repeats() }
 }
@@ -135,7 +135,7 @@ fn from_set(brief: Brief, molds: [Tile], tries: Count, edit rng: Rng) -> Design?
 
   layouts = completed_layouts(brief.grid, molds, tries, edit rng)
   wall = try least_repetitive(brief, layouts)
-  Design { wall, castings: castings_for(wall, molds), layouts }
+  Design { wall, castings: castings_for(wall.tiles(), molds), layouts }
 }
 
 fn completed_layouts(grid: Grid, molds: [Tile], tries: Count, edit rng: Rng) -> List<Wall> {
@@ -174,24 +174,23 @@ fn least_repetitive(brief: Brief, walls: [Wall]) -> Wall? {
   walls.filter(wall => wall.repeats() == fewest).max_by(wall => selection.appeal(brief, wall))
 }
 
-// The molds that the wall uses, with the number of its tiles that each casts.
-fn castings_for(wall: Wall, molds: [Tile]) -> List<Casting> {
+// The molds that a wall's tiles use, with the number that each casts.
+fn castings_for(tiles: [Tile], molds: [Tile]) -> List<Casting> {
   claim result.size <= molds.size
-  claim every laid in wall.tiles() {
+  claim every laid in tiles {
     result.count(casting => casting.mold.casts(laid)) == molds.count(mold => mold.casts(laid))
   }
 
   claim every casting in result {
-    casting.quantity > 0
-      and casting.quantity == wall.tiles().count(laid => casting.mold.casts(laid))
+    casting.quantity > 0 and casting.quantity == tiles.count(laid => casting.mold.casts(laid))
   }
 
   claim every mold in molds {
-    if wall.tiles().any(laid => mold.casts(laid)) { result.any(casting => casting.mold == mold) }
+    if tiles.any(laid => mold.casts(laid)) { result.any(casting => casting.mold == mold) }
   }
 
   molds
-    .map(mold => Casting { mold, quantity: wall.tiles().count(laid => mold.casts(laid)) })
+    .map(mold => Casting { mold, quantity: tiles.count(laid => mold.casts(laid)) })
     .filter(casting => casting.quantity > 0)
     .sorted_by(casting => -casting.quantity)
 }

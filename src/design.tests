@@ -197,6 +197,6 @@ test "fewer repeats beat more appeal, and appeal settles a tie" {
 test "a mold that the wall doesn't use isn't listed" {
   ring = wall_of(Grid { columns: 3, rows: 2 }, ".ss. ..ss ....  ss.. s..s ....")
   molds = tiles_of(".... s.s. ss..")
-  expect castings_for(ring, molds)
+  expect castings_for(ring.tiles(), molds)
     == [Casting { mold: molds[2], quantity: 4 }, Casting { mold: molds[0], quantity: 2 }]
 }

@@ -23,8 +23,13 @@ pub fn parse(drawing: [u8]) -> Grid {
   // The wall is the size of the drawing, with a tile for each # and an opening for each dot.
   claim if succeeds { is_drawn_as(result, lines_of(drawing)) }
 
+  // Only a faulty drawing is refused.
+  claim succeeds == is_wall(lines_of(drawing))
+
   lines = lines_of(drawing)
   for index, line in lines {
+    invariant every row in 0..index { is_row(lines[row], lines[0].size) }
+
     if line.find_where(mark => mark != '#' and mark != '.') is some(at) {
       fail Fault.stray(index + 1, at + 1)
     }
@@ -36,6 +41,16 @@ pub fn parse(drawing: [u8]) -> Grid {
   columns = Span.of(lines[0].size) else fail Fault.too_large
   rows = Span.of(lines.size) else fail Fault.too_large
   Grid.cut(columns, rows, cell => lines[cell / columns][cell % columns] == '.')
+}
+
+spec fn is_wall(lines: [[u8]]) -> Bool {
+  lines.any(line => line.has('#'))
+    and max(lines.size, lines[0].size) <= 1_000_000
+    and every line in lines { is_row(line, lines[0].size) }
+}
+
+spec fn is_row(line: [u8], length: Int) -> Bool {
+  line.size == length and every mark in line { mark == '#' or mark == '.' }
 }
 
 spec fn is_drawn_as(grid: Grid, lines: [[u8]]) -> Bool {

@@ -37,6 +37,10 @@ pub fn lay(grid: Grid, molds: [Tile], patience: Int, edit rng: Rng) -> Layout? {
   var wall = Wall(grid), seen = PatchCounts(), steps = List<Step>(), dead_ends = 0
   steps.reserve(grid.tile_count())
   while not wall.is_complete() {
+    invariant every content in wall.cells {
+      if content is some(laid) { tiles.has(laid) }
+    }
+
     cell = wall.cells.size
     if grid.is_opening(cell) {
       wall.lay(none)

@@ -51,10 +51,12 @@ fn main() -> u8 {
   // The limits that the design is proved to keep are the ones on the command line.
   claim before design.create(asked, tries, seed) {
     any cli.read<Options> returned given {
-      is_her_wall = if given.shape is none {
-        asked.grid == Grid { columns: given.columns else 12, rows: given.rows else 8 }
+      is_her_wall = if given.shape is some(file) {
+        any io.read(path, _) returned contents {
+          path == file.path() and drawing.parse(contents) returned asked.grid
+        }
       } else {
-        any io.read returned contents { drawing.parse(contents) returned asked.grid }
+        asked.grid == Grid { columns: given.columns else 12, rows: given.rows else 8 }
       }
 
       is_her_wall
@@ -67,6 +69,11 @@ fn main() -> u8 {
 
   // The sheet is drawn from that design, unchanged.
   claim before sheet.svg(drawn) { design.create returned drawn }
+
+  // A refusal prints no sheet and leaves --out as it was, since nothing is written without a
+  // design.
+  claim before io.save_or_print(_, _) { design.create returned _ }
+  claim never uses files except [files.read, io.save_or_print]
 
   options = cli.read<Options>("tiles") catch e { return cli.report(e) }
   brief = options.brief() catch e {

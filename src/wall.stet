@@ -84,6 +84,9 @@ pub fn Wall.lift(edit self) -> Tile? {
 // The tiles that are laid, in reading order.
 pub fn Wall.tiles(self) -> List<Tile> {
   claim every laid: Tile { result.has(laid) == @cells.has(laid) }
+  claim every laid: Tile {
+    result.count(one => one == laid) == @cells.count(one => one == laid)
+  }
 
   @cells.filter_map(content => content)
 }
@@ -137,9 +140,15 @@ spec fn Wall.patch_to(self, column: Int, row: Int) -> Patch? {
   ]
 }
 
+spec fn Wall.patch_ending(self, cell: Int) -> Patch? {
+  @patch_to(cell % @grid.columns, cell / @grid.columns)
+}
+
 // The patches whose bottom right tile comes before this cell.
 spec fn Wall.patches_before(self, end: Int) -> [Patch] {
-  range_list(0, end).filter_map(cell => @patch_to(cell % @grid.columns, cell / @grid.columns))
+  if end <= 0 { return [] }
+  earlier = @patches_before(end - 1)
+  if @patch_ending(end - 1) is some(patch) { earlier + [patch] } else { earlier }
 }
 
 pub fn Wall.patches(self) -> List<Patch> {
@@ -191,4 +200,26 @@ pub proof fn no_repeat_is_missed(wall: Wall, one: (Size, Size), other: (Size, Si
   claim if wall.repeats() == 0 and wall.patch_to(one.0, one.1) is some(patch) {
     wall.patch_to(other.0, other.1) != patch
   }
+
+  first = one.1 * wall.grid.columns + one.0
+  second = other.1 * wall.grid.columns + other.0
+  if wall.patch_to(one.0, one.1) is not none and wall.patch_to(other.0, other.1) is not none {
+    prove wall.patch_ending(first) == wall.patch_to(one.0, one.1)
+    prove wall.patch_ending(second) == wall.patch_to(other.0, other.1)
+    prove first != second
+    stays_listed(wall, first, wall.grid.cell_count())
+    stays_listed(wall, second, wall.grid.cell_count())
+    stays_listed(wall, min(first, second), max(first, second))
+  }
+}
+
+// A cell's patch keeps its place in the list as later ones are added.
+proof fn stays_listed(wall: Wall, cell: Int, end: Int) {
+  require 0 <= cell < end
+  decreases end
+  claim if wall.patch_ending(cell) is some(patch) {
+    wall.patches_before(end).get(wall.patches_before(cell).size) == patch
+  }
+
+  if cell < end - 1 { stays_listed(wall, cell, end - 1) }
 }
