@@ -8,25 +8,30 @@ const most_tiles = (sample_span + 1) * (sample_span + 1)
 // Openings are quicker to pass than tiles are to lay, but they aren't free.
 const most_cells = 10 * most_tiles
 
-// A miniature shortens no stretch to less than this, which has to be even.
-const shortest_run = 8
+// A miniature's long stretches are cut down to this, which isn't narrow enough to trouble a set.
+const miniature_run = 8
 
 // There's a miniature if the part leaves out some of a shape with openings.
 pub data Samples { part: Grid, miniature: Grid? }
 
 pub fn Samples.new(grid: Grid) -> Samples {
-  part = roomiest_part(grid)
-  is_partial = grid.has_openings() and part != grid
-  Samples { part, miniature: if is_partial { miniature_of(grid) } else { none } }
+  if not grid.has_openings() {
+    part = Grid { columns: span_of(grid.columns), rows: span_of(grid.rows) }
+    return Samples { part, miniature: none }
+  }
+
+  // This only closes the gaps, so that pieces that stand far apart can share a sample.
+  packed = shortened(grid, max(grid.columns, grid.rows))
+  part = roomiest_part(packed)
+  Samples { part, miniature: if part == packed { none } else { shortened(packed, miniature_run) } }
 }
 
 // The whole of a small wall, or else the part that has the most room for a pattern.
 fn roomiest_part(grid: Grid) -> Grid {
-  columns = span_of(grid.columns)
-  rows = span_of(grid.rows)
-  if not grid.has_openings() { return Grid { columns, rows } }
   if grid.tile_count() <= most_tiles and grid.cell_count() <= most_cells { return grid }
 
+  columns = span_of(grid.columns)
+  rows = span_of(grid.rows)
   var parts = List<Grid>()
   for top in starts(grid.rows - rows) {
     for left in starts(grid.columns - columns) {
@@ -77,23 +82,30 @@ fn room_in(grid: Grid) -> (Int, Int, Int) {
   (patches, joints, grid.tile_count())
 }
 
-// The whole shape, with its long stretches shortened. It still has every piece, notch and strip,
-// and makes none narrow that wasn't.
-fn miniature_of(grid: Grid) -> Grid {
-  columns = kept_lines(grid.columns, grid.rows, (x, y) => grid.is_opening(y * grid.columns + x))
-  rows = kept_lines(grid.rows, grid.columns, (y, x) => grid.is_opening(y * grid.columns + x))
+// The whole shape, with every piece, notch and strip. Each run of equal rows or columns is cut down
+// to about `longest`, or to one if it has no tiles.
+fn shortened(grid: Grid, longest: Size) -> Grid {
+  columns = kept_lines(grid.columns, longest, x => {
+    List.filled_by(grid.rows, y => grid.is_opening(y * grid.columns + x))
+  })
+
+  rows = kept_lines(grid.rows, longest, y => {
+    List.filled_by(grid.columns, x => grid.is_opening(y * grid.columns + x))
+  })
+
   Grid.cut(columns.size, rows.size, cell => {
     grid.is_opening(rows[cell / columns.size] * grid.columns + columns[cell % columns.size])
   })
 }
 
-// Which of `count` rows or columns to keep, given whether a line has an opening at some place along
-// it. A run of equal lines loses them in pairs, so that it stays odd or even.
-fn kept_lines(count: Span, length: Span, is_opening: fn(Size, Size) -> Bool) -> List<Size> {
+// Which of `count` rows or columns to keep. A run with tiles loses them in pairs, so that it stays
+// odd or even.
+fn kept_lines(count: Span, longest: Size, openings_in: fn(Size) -> List<Bool>) -> List<Size> {
   lines = List.filled_by(count, line => Size(line))
   var kept = List<Size>()
-  for run in lines.chunks_by(line => List.filled_by(length, place => is_opening(line, place))) {
-    kept.extend(run.first_items(shortest_run + run.size % 2))
+  for run in lines.chunks_by(line => openings_in(line)) {
+    has_tiles = openings_in(run[0]).has(false)
+    kept.extend(run.first_items(if has_tiles { longest + (longest + run.size) % 2 } else { 1 }))
   }
 
   kept

@@ -40,3 +40,9 @@ test "a miniature keeps a notch, a strip and a lone tile, and each stretch stays
     (x < 10 and (x, y) != (0, 10)) or (x < 19 and y == 0) or (x, y) == (20, 10)
   })
 }
+
+test "pieces that stand far apart are sampled together" {
+  grid = grid_where(300, 100, (x, y) => x % 100 < 2 and y >= 98)
+  expect Samples(grid)
+    == Samples { part: grid_of("......... ##.##.##. ##.##.##."), miniature: none }
+}
