@@ -26,7 +26,7 @@ None.
   small closed rings count against a set.
 - If layouts tie on repeats, the one that shows the chosen edges most evenly and fully, with the
   fewest loose ends and small rings, is chosen.
-- The same options always give the same sheet.
+- The same options and drawing always give the same sheet.
 - A wall has enough edges if it shows every chosen type, or one for each allowed mold beyond the
   first. A set whose wall hasn't gives way, even to one with more repeats.
 - If no layout is completed with the best set, or its least repetitive one hasn't enough edges, the
@@ -35,6 +35,8 @@ None.
   edges, the first of those with the most is used.
 - If a chosen edge type isn't on the wall, as can happen with very few molds or tiles, the sheet is
   still written, standard error says which is missing, and the exit code is 0.
+- A notch, a lone tile or a narrow strip mustn't leave the rest of the wall dull. It may be left plain
+  itself.
 - Molds are numbered from the most used to the least. Quantities allow nothing for breakage.
 - A summary line goes to standard error. A bad option or drawing exits with 2, and a drawing that
   can't be read or a sheet that can't be saved with 1. `--out` replaces a file that's already there,

@@ -11,8 +11,8 @@ and a plan, with numbered columns and rows, that shows where each tile goes and 
 
 The edge types are `stem`, `stripe` (a double stripe), `beads`, `ribbon` and `blank`, which is always
 available. Another `--seed` gives another design, and more `--tries` give more layouts to choose from.
-`--help` lists the options. A kitchen wall takes about a second. A million tiles took 23 seconds and
-700 MB.
+`--help` lists the options. A kitchen wall takes about a second. A million tiles took some 15 seconds
+and 800 MB, or over a minute with openings scattered all through them.
 
 ## Windows, cabinets and sockets
 Draw the wall in a text file, with one line for each row, top first. `#` is a tile and `.` is an
@@ -53,21 +53,24 @@ molds took a minute at 500 by 500. With one mold, a wall that has an odd side ma
 
 ## What's proved
 For every design that the program makes, with the options that it read:
-- The wall has the size that you asked for, and no gaps.
-- Touching edges have the same type, and only blank edges face the outside.
+- The wall has the size that you asked for. With a drawing, it has a tile for each `#` in the lines
+  and none for a `.`, and without one it has no gaps. A drawing is refused just when its lines break
+  the rules above, and then no sheet is written. Splitting the file into lines is only tested.
+- Touching edges have the same type, and only blank edges face an opening or the outside.
 - There are no more molds than you allowed, and no edge types but yours and blank.
 - Each tile comes from exactly one listed mold, turned but not mirrored. Each mold's quantity is the
   number of its tiles on the wall, and is never 0.
 - Every layout that your tries complete with the selected set is compared, and none has fewer repeated
-  patches than the one that's chosen. The count takes in each two-by-two patch exactly once. Samples
-  don't compete, and nor do the layouts of a set that gave way. Either may have had fewer repeats.
+  patches than the one that's chosen. The count takes in each square of four tiles exactly once, and
+  none that has an opening. Samples don't compete, and nor do the layouts of a set that gave way.
+  Either may have had fewer repeats.
 - The set with the best score is tried first, if it beat plain tiles. A set only gives way to the
   next on the shortlist if all your tries with it fail or its wall is short of edges, and the list
   ends with plain tiles.
 - The wall shows all your edges, or at least one for each mold that you allow beyond the first. If
   it's short of that, every set on the shortlist was tried, and no set's chosen wall showed more.
 - The picture and the plan are drawn from a list that has each place on the wall once, with a mold
-  number and a turn that give the very tile that was laid there.
+  number and a turn that give the very tile that was laid there, or with nothing at an opening.
 - The edges that are found to be missing are just those of yours, blank aside, that no tile has.
 
 ## What's only tested
@@ -77,10 +80,12 @@ text is written. These rest on tests:
   trying everything, on small walls.
 - That a design is always found, and is any good. With the default tries it has few repeats, isn't
   short of edges unless the wall is tiny, and isn't plain if you choose an edge and have two molds and
-  two tiles. If even plain tiles failed, the program would stop with a panic and write no sheet.
+  two tiles that touch. If even plain tiles failed, the program would stop with a panic and write no
+  sheet.
+- That the molds suit the whole shape, so that a notch, a lone tile or a strip doesn't dull the rest.
 - That the command line is read, and the sheet and the messages are written, as described.
 - That each edge is painted alike on all 165 possible molds, so that curves meet at every joint.
 - That the SVG shows the design. test/read_sheet.py, which needs Python 3.10, casts the molds as
   they're pictured and sets them by the plan, on walls of up to 60,000 tiles. It checks that this
   keeps the rules, uses up the quantities and gives the wall in the picture, and that all of it is on
-  the page.
+  the page. It also checks that just the openings are gray, and where the plan's numbers stand.
