@@ -1,7 +1,10 @@
 # Notes
 
 ## Open questions
-None.
+- Should `--molds` limit the molds that I already have? The ticket for `--use` doesn't say, so rule 3
+  stands. If the chosen wall takes more molds than `--molds` allows (8 by default), counting an added
+  plain one, it's refused with 1, and the message gives the number to allow. Molds that the wall
+  doesn't use aren't counted.
 
 ## Rules that must always hold
 1. Where two tiles touch, their edges are of the same type. Meeting at a corner isn't touching.
@@ -12,10 +15,14 @@ None.
    counted over all of the pieces. A square with an opening in it isn't a patch.
 5. If I cast the quantities on the sheet, I have exactly the tiles for the wall: no gap, none left
    over, and no mold made for nothing.
-6. No edge type appears that I didn't choose, apart from blank.
+6. No edge type appears that I didn't choose, apart from blank. With `--use`, I choose those on my
+   molds.
 7. What's drawn is the wall that was laid, and its curves meet at every joint.
 8. If I set the tiles by the plan, I get that same wall.
 9. Tiles stand exactly where I drew them, in the picture and in the plan.
+10. With `--use`, every tile comes from a mold that I named, or from the plain mold if I was told
+    that it was added.
+11. The words under a mold are its edges as pictured, and `--use` reads them as that same mold.
 
 ## Other rules
 - A tile may be set any of four ways up, but is never mirrored.
@@ -27,6 +34,13 @@ None.
 - If layouts tie on repeats, the one that shows the chosen edges most evenly and fully, with the
   fewest loose ends and small rings, is chosen.
 - The same options and drawing always give the same sheet.
+- With `--use`, no set is selected and none gives way. The plain mold is added only if none of the
+  tries completes a layout, and never because the wall is short of edges or takes too many molds.
+- Once the plain mold is added, I get the sheet that I'd get by naming it last. I'm told that it was
+  added, between the summary and any warnings, even if the wall then doesn't use it. If I named it
+  myself, there's nothing to add, and no layout means exit 1.
+- A `--use` value has no spaces or capitals. A bad one is reported before the drawing is read. Even
+  `blank`, given the usual way, is refused with `--use`.
 - A wall has enough edges if it shows every chosen type, or one for each allowed mold beyond the
   first. A set whose wall hasn't gives way, even to one with more repeats.
 - If no layout is completed with the best set, or its least repetitive one hasn't enough edges, the
@@ -37,7 +51,8 @@ None.
   still written, standard error says which is missing, and the exit code is 0.
 - A notch, a lone tile or a narrow strip mustn't leave the rest of the wall dull. It may be left plain
   itself.
-- Molds are numbered from the most used to the least. Quantities allow nothing for breakage.
+- Molds are numbered from the most used to the least, and with `--use`, ties go in the order that I
+  gave them. Quantities allow nothing for breakage.
 - A summary line goes to standard error. A bad option or drawing exits with 2, and a drawing that
   can't be read or a sheet that can't be saved with 1. `--out` replaces a file that's already there,
   but a refusal leaves it as it was.
