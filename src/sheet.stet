@@ -7,10 +7,12 @@ import ./wall { Grid, Wall }
 
 const margin = 60
 const content_width = 1200
-const molds_per_row = 8
-const mold_pitch = 154
-const mold_row_height = 200
 const heading_height = 100
+
+// A mold's card is wide enough for its words, which can take 27 characters.
+const molds_per_row = 4
+const mold_pitch = 300
+const mold_row_height = 235
 
 // The plan's column and row numbers. Seven digits of this size fit in the margin.
 const number_size = 12
@@ -147,12 +149,13 @@ fn number_step(pitch: F64, room: Int) -> Int {
 fn mold_section(design: Design) -> Section {
   var cards = List<Html>()
   for index, casting in design.castings {
-    x = index % molds_per_row * mold_pitch + 60
+    x = index % molds_per_row * mold_pitch + mold_pitch / 2
     y = index / molds_per_row * mold_row_height + 60
     cards.push("""
       <use href="#mold-{index + 1}" transform="translate({x} {y}) scale(1.2)"/>
       <text x="{x}" y="{y + 86}" font-size="16" text-anchor="middle" fill="{faint_ink}">Mold {index + 1}</text>
       <text x="{x}" y="{y + 112}" font-size="21" text-anchor="middle">Cast {casting.quantity.with_commas()}</text>
+      <text x="{x}" y="{y + 137}" font-size="16" font-family="monospace" text-anchor="middle">{casting.mold.words()}</text>
 
       """)
   }
@@ -160,7 +163,8 @@ fn mold_section(design: Design) -> Section {
   total = design.castings.sum(casting => casting.quantity)
   Section {
     heading: "The molds",
-    caption: "Cast {total.with_noun("tile", "tiles")} in all. That allows none for breakage.",
+    caption: "Cast {total.with_noun("tile", "tiles")} in all. That allows none for breakage. "
+      + "Under each mold are its edges: top, right, bottom, left.",
     height: design.castings.size.ceil_div(molds_per_row) * mold_row_height - 20,
     body: Html.join(cards),
   }

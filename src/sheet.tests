@@ -26,7 +26,7 @@ test "each cell shows its mold, turned to match the tile" {
   ]
 }
 
-test "the sheet gives the quantities, and the plan gives each cell's mold" {
+test "the sheet gives the quantities and edges, and the plan gives each cell's mold" {
   words = html.tokens(svg(small_design())).filter_map(token => {
     if token is :text(text) and not text.is_blank() { text } else { none }
   })
@@ -34,9 +34,10 @@ test "the sheet gives the quantities, and the plan gives each cell's mold" {
   expect words[2]
     == "3 by 2 tiles from 2 molds. Repeated two-by-two patches: 0 of 2, the fewest in 1 completed layout."
   expect words[4].starts_with("Cast 6 tiles in all.")
-  expect words[5..9] == ["Mold 1", "Cast 4", "Mold 2", "Cast 2"]
-  expect words[11..17].join(" ") == "1 1 2 1 1 2"
-  expect words[17..].join(" ") == "1 2 3 1 2"  // the columns, and then the rows
+  expect words[5..8] == ["Mold 1", "Cast 4", "stem,stem,blank,blank"]
+  expect words[8..11] == ["Mold 2", "Cast 2", "blank,blank,blank,blank"]
+  expect words[13..19].join(" ") == "1 1 2 1 1 2"
+  expect words[19..].join(" ") == "1 2 3 1 2"  // the columns, and then the rows
 }
 
 test "numbers that would crowd go in round steps" {

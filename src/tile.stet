@@ -26,6 +26,9 @@ pub fn Tile.edge(self, side: Side) -> Edge {
   }
 }
 
+// Its edges clockwise from the top, as in "stem,stripe,blank,blank".
+pub fn Tile.words(self) -> Text { "{@top.name},{@right.name},{@bottom.name},{@left.name}" }
+
 // The sides that have this edge, in clockwise order from the top.
 pub fn Tile.sides_with(self, edge: Edge) -> List<Side> {
   Side.all.filter(side => @edge(side) == edge)

@@ -7,6 +7,11 @@ test "a quarter turn is clockwise" {
 
 test "four quarter turns change nothing" (tile: Tile) { expect tile.turns()[3].turned() == tile }
 
+test "a tile's words go clockwise from the top" {
+  expect Tile { top: :stem, right: :stripe, bottom: :beads, left: :ribbon }.words()
+    == "stem,stripe,beads,ribbon"
+}
+
 test "a symmetric mold casts fewer different tiles" {
   expect tiles_from([plain]).size == 1
   expect tiles_from([Tile { ..plain, top: :stem, bottom: :stem }]).size == 2

@@ -65,10 +65,15 @@ def read_wall(section, pictures):
     return wall
 
 
+def cards_in(section):
+    """Each mold's picture, and the three lines under it."""
+    return zip(*(section[start::4] for start in range(4)), strict=True)
+
+
 def read_molds(section, pictures):
     """Each mold's tile and its quantity, by the number that's printed under its picture."""
     molds, quantities = {}, {}
-    for use, label, quantity in zip(section[0::3], section[1::3], section[2::3], strict=True):
+    for use, label, quantity, words in cards_in(section):
         x, y, scale = numbers_in("translate(# #) scale(#)", use.get("transform"))
         assert scale > 0
         for text in (label, quantity):
@@ -77,7 +82,29 @@ def read_molds(section, pictures):
         assert number == len(molds) + 1
         molds[number] = pictures[use.get("href")]
         [quantities[number]] = numbers_in("Cast #", quantity.text)
+        assert words.text == ",".join(molds[number])
     return molds, quantities
+
+
+def check_words_are_legible(sheet):
+    """Each mold's words are right under its quantity, large enough, and clear of all else."""
+    width, _ = numbers_in("0 0 # #", sheet.get("viewBox"))
+    section = sheet.findall(SVG + "g")[1]
+    left, top = numbers_in("translate(# #)", section.get("transform"))
+    heading = sheet.findall(SVG + "text")[-2]
+    next_top = float(heading.get("y")) - float(heading.get("font-size")) - top
+    boxes = []
+    for use, _, quantity, words in cards_in(section):
+        x, y, scale = numbers_in("translate(# #) scale(#)", use.get("transform"))
+        size, baseline = float(words.get("font-size")), float(words.get("y"))
+        assert size >= 16 and words.get("font-family") == "monospace"
+        assert float(words.get("x")) == x and words.get("text-anchor") == "middle"
+        assert size < baseline - float(quantity.get("y")) < 2 * size
+        half = max(50 * scale, 0.32 * size * len(words.text))
+        box = x - half, y - 50 * scale, x + half, baseline + size / 2
+        assert 0 < left + box[0] and left + box[2] < width and box[3] < next_top
+        assert all(other[2] < box[0] or other[3] < box[1] for other in boxes)
+        boxes.append(box)
 
 
 def follow_plan(section, molds):
@@ -164,6 +191,7 @@ def check(columns, rows, mold_limit, edges, has_tile=None):
     sheet = ElementTree.fromstring(ran.stdout)
     check_nothing_is_hidden(sheet)
     check_numbers(sheet, columns, rows)
+    check_words_are_legible(sheet)
 
     definitions = {"#" + group.get("id"): group for group in sheet.find(SVG + "defs")}
     plan_cell = definitions.pop("#plan-cell")
