@@ -29,6 +29,17 @@ pub fn Tile.edge(self, side: Side) -> Edge {
 // Its edges clockwise from the top, as in "stem,stripe,blank,blank".
 pub fn Tile.words(self) -> Text { "{@top.name},{@right.name},{@bottom.name},{@left.name}" }
 
+// The tile with just these words, if there is one.
+pub fn from_words(words: Str) -> Tile? {
+  [top, right, bottom, left] = words.split(',').list() else return none
+  Tile {
+    top: try Edge.from_name(top),
+    right: try Edge.from_name(right),
+    bottom: try Edge.from_name(bottom),
+    left: try Edge.from_name(left),
+  }
+}
+
 // The sides that have this edge, in clockwise order from the top.
 pub fn Tile.sides_with(self, edge: Edge) -> List<Side> {
   Side.all.filter(side => @edge(side) == edge)

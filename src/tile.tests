@@ -12,6 +12,31 @@ test "a tile's words go clockwise from the top" {
     == "stem,stripe,beads,ribbon"
 }
 
+test "every tile's words are read as that tile" {
+  tiles = tiles_from(possible_molds(Edge.all))
+  expect tiles.size == 625
+  for one in tiles { expect from_words(one.words()) == one }
+}
+
+test "only four edge types with commas between them are a tile's words" {
+  for words in [
+    "",
+    ",,,",
+    "stem,stem,blank",
+    "stem,stem,blank,blank,blank",
+    "stem,stem,blank,blank,",
+    "stem,,stem,blank,blank",
+    "stem,stem,vine,blank,blank",
+    "stem,stem,blank,vine",
+    "stem, stem, blank, blank",
+    "stem stem blank blank",
+    "Stem,stem,blank,blank",
+    "stem,stem,blank,blank\n",
+  ] {
+    expect from_words(words) is none
+  }
+}
+
 test "a symmetric mold casts fewer different tiles" {
   expect tiles_from([plain]).size == 1
   expect tiles_from([Tile { ..plain, top: :stem, bottom: :stem }]).size == 2
