@@ -114,7 +114,7 @@ spec fn is_made_from(design: Design, grid: Grid, molds: [Tile]) -> Bool {
 }
 
 // The design from these molds, or none if they complete no layout.
-fn from_set(brief: Brief, molds: [Tile], tries: Count, edit rng: Rng) -> Design? {
+pub fn from_set(brief: Brief, molds: [Tile], tries: Count, edit rng: Rng) -> Design? {
   claim before completed_layouts(grid, offered, allowed_tries) {
     grid == brief.grid and offered == molds and allowed_tries == tries
   }

@@ -1,33 +1,9 @@
-import ./helpers { grid_of, is_sound, kitchen, slow_repeats, tiles_of, wall_of }
+import ./helpers { expect_rules, grid_of, is_sound, kitchen, slow_repeats, tiles_of, wall_of }
 import ./tile { Edge }
 
 type Short = Int where 1 <= it <= 5
 type Roomy = Int where 5 <= it <= 6
 type FewMolds = Int where 1 <= it <= 10
-
-// Checks a design against the rules in NOTES.md.
-fn expect_rules(brief: Brief, made: Design) {
-  expect is_sound(brief.grid, made.wall.cells)
-  expect made.castings.size <= brief.mold_limit
-
-  expect made.layouts.has(made.wall)
-  for other in made.layouts {
-    expect is_sound(brief.grid, other.cells)
-    expect slow_repeats(made.wall) <= slow_repeats(other)
-  }
-
-  // Cast the tiles, and take them from the stock one by one.
-  var stock = made.castings.flat_map(casting => List.filled(casting.quantity, casting.mold))
-  for laid in made.wall.tiles() {
-    _ = stock.remove(stock.find_where(cast => cast.turns().has(laid)) else panic("out of stock"))
-  }
-
-  expect stock.is_empty()
-  for casting in made.castings {
-    expect casting.quantity > 0
-    for turn in casting.mold.turns() { expect turn.top == :blank or brief.edges.has(turn.top) }
-  }
-}
 
 test "any brief gets a design that keeps the rules" (
   columns: Short,

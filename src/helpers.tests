@@ -1,5 +1,7 @@
 // Plain versions of the rules, written from SPEC.md, and ways to write tiles and to read pictures.
 import html
+import ./design { Design }
+import ./selection { Brief }
 import ./tile { Edge, Tile }
 import ./wall { Grid, Span, Wall }
 
@@ -95,6 +97,30 @@ pub fn slow_repeats(laid: Wall) -> Int {
   }
 
   repeats
+}
+
+// Checks a design against the rules in NOTES.md.
+pub fn expect_rules(brief: Brief, made: Design) {
+  expect is_sound(brief.grid, made.wall.cells)
+  expect made.castings.size <= brief.mold_limit
+
+  expect made.layouts.has(made.wall)
+  for other in made.layouts {
+    expect is_sound(brief.grid, other.cells)
+    expect slow_repeats(made.wall) <= slow_repeats(other)
+  }
+
+  // Cast the tiles, and take them from the stock one by one.
+  var stock = made.castings.flat_map(casting => List.filled(casting.quantity, casting.mold))
+  for laid in made.wall.tiles() {
+    _ = stock.remove(stock.find_where(cast => cast.turns().has(laid)) else panic("out of stock"))
+  }
+
+  expect stock.is_empty()
+  for casting in made.castings {
+    expect casting.quantity > 0
+    for turn in casting.mold.turns() { expect turn.top == :blank or brief.edges.has(turn.top) }
+  }
 }
 
 // The tags with this name, in order.

@@ -4,27 +4,33 @@ import ./design
 import ./drawing
 import ./selection { Brief, Count }
 import ./sheet
-import ./tile { Edge }
+import ./shelf
+import ./tile { Edge, Tile }
 import ./wall { Grid, Span }
 
 // Designs a few edge-matched tiles, lays a wall with them, and writes an SVG of both.
 // For a wall with openings, draw it in a text file and pass that to --shape. Write one line for
 // each row, top first and all of one length, with # for a tile and . for an opening.
+// To lay the wall from molds that you already have, give --use once for each, with its edges as
+// they're printed under it on a sheet: top, right, bottom, left, as in stem,stripe,blank,blank.
 data Options {
   edges: List<Edge>,  // the edge types to use beside blank (stem and stripe, if there are none)
-  molds: Count = 8,   // the most molds that you can afford
-  columns: Span?,     // the wall's width in tiles, 12 by default
-  rows: Span?,        // the wall's height in tiles, 8 by default
-  shape: cli.File?,   // a drawing of the wall, in place of --columns and --rows
+  use: List<cli.AnyText>,  // a mold that you have, in place of EDGE
+  molds: Count = 8,  // the most molds that you can afford
+  columns: Span?,  // the wall's width in tiles, 12 by default
+  rows: Span?,  // the wall's height in tiles, 8 by default
+  shape: cli.File?,  // a drawing of the wall, in place of --columns and --rows
   tries: Count = 24,  // how many times to try laying the wall
-  seed: Int = 1,      // another number gives another design
-  out: cli.File?,     // where to save the SVG, in place of printing it
+  seed: Int = 1,  // another number gives another design
+  out: cli.File?,  // where to save the SVG, in place of printing it
 }
   where shape is none or (columns is none and rows is none),
-    "--shape can't be used with --columns or --rows"
+    "--shape can't be used with --columns or --rows",
+    use.is_empty() or edges.is_empty(), "--use can't be used with EDGE"
 
 Options is cli.Cli {
   edges as "EDGE",
+  use as "--use EDGES",
   molds as "-m --molds",
   columns as "-c --columns",
   rows as "-r --rows",
@@ -39,10 +45,18 @@ fn Options.grid(self) -> Grid {
   drawing.parse(io.read(file.path()))
 }
 
-fn Options.brief(self) -> Brief {
+fn Options.own_molds(self) -> List<Tile> { shelf.molds_named(@use.map(name => name.text())) }
+
+fn Options.brief(self, own_molds: [Tile]) -> Brief {
   Brief {
     grid: @grid(),
-    edges: if @edges.is_empty() { [:stem, :stripe] } else { @edges },
+    edges: if not own_molds.is_empty() {
+      shelf.edges_on(own_molds)
+    } else if @edges.is_empty() {
+      [:stem, :stripe]
+    } else {
+      @edges
+    },
     mold_limit: @molds,
   }
 }
@@ -68,22 +82,36 @@ fn main() -> u8 {
   }
 
   // The sheet is drawn from that design, unchanged.
-  claim before sheet.svg(drawn) { design.create returned drawn }
+  claim before sheet.svg(drawn) { design.create returned drawn or shelf.lay returned drawn }
 
   // A refusal prints no sheet and leaves --out as it was, since nothing is written without a
   // design.
-  claim before io.save_or_print(_, _) { design.create returned _ }
+  claim before io.save_or_print(_, _) { design.create returned _ or shelf.lay returned _ }
   claim never uses files except [files.read, io.save_or_print]
 
   options = cli.read<Options>("tiles") catch e { return cli.report(e) }
-  brief = options.brief() catch e {
+  own_molds = options.own_molds() catch e {
+    return io.report(
+      2,
+      "tiles: --use: {quoted_line(e.name)} isn't four edge types with commas between them (see --help)",
+    )
+  }
+
+  brief = options.brief(own_molds) catch e {
     return match e {
       io.Error(reason) => io.report(1, "tiles: {reason}")
       drawing.Fault(fault) => io.report(2, "tiles: --shape: {fault}")
     }
   }
 
-  made = design.create(brief, options.tries, options.seed)
+  made = if own_molds.is_empty() {
+    design.create(brief, options.tries, options.seed)
+  } else {
+    shelf.lay(brief, own_molds, options.tries, options.seed) catch e {
+      return io.report(1, "tiles: {e}")
+    }
+  }
+
   io.save_or_print(options.out?.path(), add => add(sheet.svg(made))) catch e {
     return io.report(1, "tiles: {e}")
   }

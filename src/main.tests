@@ -1,6 +1,6 @@
 // These tests run the real main on a simulated machine.
 import server/scenarios { CommandResult, read_file, run_command, write_file }
-import ./helpers { kitchen }
+import ./helpers { kitchen, tiles_of }
 
 fn with_tool(scene: fn()) { scenarios.run(main, autostart: false, scene) }
 
@@ -131,5 +131,88 @@ test "--help explains the drawing" with scenarios {
   with_tool(() => {
     help = run_command("--help").stdout
     expect help.contains("--shape FILE") and help.contains("# for a tile and . for an opening")
+  })
+}
+
+// Lays a wall with these options, and returns what's said about it.
+fn report_for(options: Str) -> Text {
+  ran = run_command("{options} --out wall.svg")
+  expect ran.exit_code == 0 and ran.stdout == ""
+  ran.stderr
+}
+
+test "--use lays the wall from her molds" with scenarios {
+  with_tool(() => {
+    expect report_for("--use stem,stem,blank,blank --columns 4 --rows 4")
+      == "4 by 4 tiles from 1 mold. "
+        + "Repeated two-by-two patches: 5 of 9, the fewest in 24 completed layouts.\n"
+    expect report_for("--use ribbon,ribbon,blank,blank --use blank,ribbon,ribbon,blank -c 6 -r 4")
+      .starts_with("6 by 4 tiles from 1 mold. Repeated two-by-two patches: 11 of 15,")
+    expect report_for("--use stripe,blank,blank,blank --use stripe,blank,stripe,blank -c 3 -r 1")
+      .starts_with("3 by 1 tiles from 2 molds.")
+  })
+}
+
+test "the size, tries and seed reach a wall from her molds" with scenarios {
+  brief = Brief { grid: Grid { columns: 5, rows: 4 }, edges: [:stem], mold_limit: 8 }
+  expected = sheet.svg(shelf.lay(brief, tiles_of(".s.. ss.."), 3, 9))
+  with_tool(() => {
+    options = "--use blank,stem,blank,blank --use stem,stem,blank,blank -c 5 -r 4 -t 3"
+    expect run_command("{options} -s 9").stdout == expected
+    expect run_command("{options} -s 8").stdout != expected
+  })
+}
+
+test "it says when an edge of her molds isn't on the wall" with scenarios {
+  with_tool(() => {
+    said = report_for("--use stem,blank,blank,blank --use beads,beads,beads,beads -c 2 -r 1")
+    expect said.lines()[1..]
+      == ["tiles: the wall has no beads. More molds or a larger wall may make room."]
+  })
+}
+
+// Checks that these options fail in this way, print no sheet, and leave --out as it was.
+fn expect_failure(options: Str, expected: CommandResult) {
+  write_file("wall.svg", "an earlier sheet")
+  expect run_command(options) == expected
+  expect run_command("{options} --out wall.svg") == expected
+  expect read_file("wall.svg") == "an earlier sheet"
+}
+
+test "a value that names no mold is refused, and quoted" with scenarios {
+  with_tool(() => {
+    for name in ["stem,stem,blank", "stem", "", "stem, stem, stem, stem", "-,stem,blank,blank"] {
+      expect_failure(
+        "--use stem,stem,blank,blank --use '{name}' --shape nowhere.txt",
+        refusal("--use: \"{name}\" isn't four edge types with commas between them"),
+      )
+    }
+  })
+}
+
+test "--use is refused with edge types" with scenarios {
+  with_tool(() => {
+    for edge in ["ribbon", "stem", "blank"] {
+      expect_failure("{edge} --use stem,stem,blank,blank", refusal("--use can't be used with EDGE"))
+    }
+  })
+}
+
+test "--molds still limits a wall from her molds" with scenarios {
+  with_tool(() => {
+    expect_failure(
+      "--use stripe,blank,blank,blank --use stripe,blank,stripe,blank -c 3 -r 1 --molds 1",
+      CommandResult {
+        exit_code: 1,
+        stderr: "tiles: the wall takes 2 molds, but --molds allows 1\n",
+      },
+    )
+  })
+}
+
+test "--help explains --use" with scenarios {
+  with_tool(() => {
+    help = run_command("--help").stdout
+    expect help.contains("--use EDGES") and help.contains("top, right, bottom, left")
   })
 }

@@ -1,4 +1,6 @@
-import ./helpers { tiles_of }
+import ./design { Casting }
+import ./helpers { expect_rules, grid_of, tiles_of }
+import ./wall { Grid }
 
 test "a mold that's given again, even turned, counts once, the way up that it came first" {
   names: List<Text> = [
@@ -22,4 +24,42 @@ test "the first bad name is reported" {
 
 test "her edges are those on any side of her molds" {
   expect edges_on(tiles_of("...r .o..")) == [:blank, :beads, :ribbon]
+}
+
+fn brief_for(grid: Grid, molds: [Tile], mold_limit: Count = 8) -> Brief {
+  Brief { grid, edges: edges_on(molds), mold_limit }
+}
+
+test "her molds are listed from the most used, as she gave them, and without the unused" {
+  molds = tiles_of("oooo .d.d ..d.")
+  expect lay(brief_for(grid_of("###"), molds), molds, 24, 1).castings
+    == [Casting { mold: molds[2], quantity: 2 }, Casting { mold: molds[1], quantity: 1 }]
+}
+
+test "molds that are used equally stay in her order" {
+  molds = tiles_of(each("s... ....", ".... s..."))
+  made = lay(brief_for(grid_of("##.#.#"), molds), molds, 24, 1)
+  expect made.castings == molds.map(mold => Casting { mold, quantity: 2 })
+}
+
+test "the kitchen's molds lay the bathroom" {
+  seed = each(1..=5)
+  kitchen = Brief { grid: Grid { columns: 12, rows: 8 }, edges: [:stem, :stripe], mold_limit: 8 }
+  molds = design.create(kitchen, 24, seed).castings.map(casting => casting.mold)
+  bathroom = brief_for(Grid { columns: 20, rows: 6 }, molds)
+  made = lay(bathroom, molds, 24, seed)
+  expect_rules(bathroom, made)
+  expect made.castings.all(casting => molds.has(casting.mold))
+}
+
+test "a wall that takes more molds than she allows is refused, but unused ones don't count" {
+  grid = grid_of("###")
+  molds = tiles_of("oooo d.d. d...")
+  expect lay(brief_for(grid, molds, 2), molds, 24, 1).castings.size == 2
+  expect lay(brief_for(grid, molds, 1), molds, 24, 1) fails :too_many(2, 1)
+}
+
+test "molds that complete no layout are refused" {
+  molds = tiles_of("ss..")
+  expect lay(brief_for(grid_of("###"), molds), molds, 24, 1) fails :no_layout
 }
