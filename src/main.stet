@@ -13,6 +13,7 @@ import ./wall { Grid, Span }
 // each row, top first and all of one length, with # for a tile and . for an opening.
 // To lay the wall from molds that you already have, give --use once for each, with its edges as
 // they're printed under it on a sheet: top, right, bottom, left, as in stem,stripe,blank,blank.
+// If your molds complete no layout, the plain mold is added. --molds still limits the wall.
 data Options {
   edges: List<Edge>,  // the edge types to use beside blank (stem and stripe, if there are none)
   use: List<cli.AnyText>,  // a mold that you have, in place of EDGE
@@ -82,7 +83,9 @@ fn main() -> u8 {
   }
 
   // The sheet is drawn from that design, unchanged.
-  claim before sheet.svg(drawn) { design.create returned drawn or shelf.lay returned drawn }
+  claim before sheet.svg(drawn) {
+    design.create returned drawn or any shelf.lay returned outcome { outcome.made == drawn }
+  }
 
   // A refusal prints no sheet and leaves --out as it was, since nothing is written without a
   // design.
@@ -104,8 +107,8 @@ fn main() -> u8 {
     }
   }
 
-  made = if own_molds.is_empty() {
-    design.create(brief, options.tries, options.seed)
+  shelf.Outcome { made, added_plain } = if own_molds.is_empty() {
+    shelf.Outcome { made: design.create(brief, options.tries, options.seed), added_plain: false }
   } else {
     shelf.lay(brief, own_molds, options.tries, options.seed) catch e {
       return io.report(1, "tiles: {e}")
@@ -117,6 +120,10 @@ fn main() -> u8 {
   }
 
   io.print_error(sheet.summary(made))
+  if added_plain {
+    io.print_error("tiles: added the plain mold, since yours completed no layout")
+  }
+
   for edge in brief.missing_from(made.wall) {
     io.print_error("tiles: the wall has no {edge.name}. More molds or a larger wall may make room.")
   }

@@ -155,7 +155,7 @@ test "--use lays the wall from her molds" with scenarios {
 
 test "the size, tries and seed reach a wall from her molds" with scenarios {
   brief = Brief { grid: Grid { columns: 5, rows: 4 }, edges: [:stem], mold_limit: 8 }
-  expected = sheet.svg(shelf.lay(brief, tiles_of(".s.. ss.."), 3, 9))
+  expected = sheet.svg(shelf.lay(brief, tiles_of(".s.. ss.."), 3, 9).made)
   with_tool(() => {
     options = "--use blank,stem,blank,blank --use stem,stem,blank,blank -c 5 -r 4 -t 3"
     expect run_command("{options} -s 9").stdout == expected
@@ -207,6 +207,47 @@ test "--molds still limits a wall from her molds" with scenarios {
         stderr: "tiles: the wall takes 2 molds, but --molds allows 1\n",
       },
     )
+  })
+}
+
+test "the plain mold is added if it's needed, and she's told after the summary" with scenarios {
+  with_tool(() => {
+    niche = "##.#\n##..\n"
+    expect report_on(niche, "--use stem,stem,blank,blank --use beads,beads,beads,beads").lines()
+      == [
+        "5 tiles in a wall of 4 by 2, from 2 molds. "
+          + "Repeated two-by-two patches: 0 of 1, the fewest in 24 completed layouts.",
+        "tiles: added the plain mold, since yours completed no layout",
+        "tiles: the wall has no beads. More molds or a larger wall may make room.",
+      ]
+
+    said = report_on(niche, "--use stem,stem,blank,blank")
+    expect said.starts_with(
+      "5 tiles in a wall of 4 by 2, from 2 molds. Repeated two-by-two patches: 0 of 1,"
+    )
+    expect said.contains("added the plain mold")
+    expect report_on(niche, "--use stem,stem,blank,blank --use blank,blank,blank,blank").lines()
+      == said.lines()[..1]
+
+    expect_failure("--use stem,stem,blank,blank --shape shape.txt --molds 1", CommandResult {
+      exit_code: 1,
+      stderr: "tiles: the wall takes 2 molds, but --molds allows 1\n",
+    })
+  })
+}
+
+// Plain tiles alone would fill this wall, but each try gives up before it gets back to them.
+test "it's an error if there's no layout even with the plain mold" with scenarios {
+  with_tool(() => {
+    for plain in ["", "--use blank,blank,blank,blank"] {
+      expect_failure(
+        "--use blank,blank,stem,stripe --use stem,blank,stripe,stripe {plain} -c 41 -r 11",
+        CommandResult {
+          exit_code: 1,
+          stderr: "tiles: your molds completed no layout, even with the plain mold\n",
+        },
+      )
+    }
   })
 }
 

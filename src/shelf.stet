@@ -4,6 +4,8 @@ import ./design { Design }
 import ./selection { Brief, Count }
 import ./tile { Edge, Tile }
 
+pub data Outcome { made: Design, added_plain: Bool }
+
 pub data BadName { name: Text }
 
 pub type Refusal = no_layout | too_many(needed: Int, allowed: Int)
@@ -11,7 +13,7 @@ pub type Refusal = no_layout | too_many(needed: Int, allowed: Int)
 pub Refusal is Shown {
   fn text(self) -> LogLine {
     match self {
-      :no_layout => "your molds completed no layout"
+      :no_layout => "your molds completed no layout, even with the plain mold"
       :too_many(needed, allowed) => "the wall takes {needed} molds, but --molds allows {allowed}"
     }
   }
@@ -33,15 +35,23 @@ pub fn edges_on(molds: [Tile]) -> List<Edge> {
   Edge.all.filter(edge => molds.any(mold => mold.count_of(edge) > 0))
 }
 
-// Tries that many times to lay the wall with her molds.
-pub fn lay(brief: Brief, molds: [Tile], tries: Count, seed: Int) -> Design {
-  var rng = random.new(seed)
-  made = design.from_set(brief, molds, tries, edit rng) else fail Refusal.no_layout
+// Lays the wall with her molds, or if they complete no layout, with the plain mold as well.
+pub fn lay(brief: Brief, molds: [Tile], tries: Count, seed: Int) -> Outcome {
+  var found = from_seed(brief, molds, tries, seed)
+  added_plain = found is none and not molds.has(tile.plain)
+  if added_plain { found = from_seed(brief, molds + [tile.plain], tries, seed) }
+  made = found else fail Refusal.no_layout
 
   // Only the molds that the wall uses count against her limit.
   if made.castings.size > brief.mold_limit {
     fail Refusal.too_many(made.castings.size, brief.mold_limit)
   }
 
-  made
+  Outcome { made, added_plain }
+}
+
+// Each laying starts from the seed, so adding the plain mold gives the same wall as naming it.
+fn from_seed(brief: Brief, molds: [Tile], tries: Count, seed: Int) -> Design? {
+  var rng = random.new(seed)
+  design.from_set(brief, molds, tries, edit rng)
 }

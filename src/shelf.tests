@@ -32,13 +32,13 @@ fn brief_for(grid: Grid, molds: [Tile], mold_limit: Count = 8) -> Brief {
 
 test "her molds are listed from the most used, as she gave them, and without the unused" {
   molds = tiles_of("oooo .d.d ..d.")
-  expect lay(brief_for(grid_of("###"), molds), molds, 24, 1).castings
+  expect lay(brief_for(grid_of("###"), molds), molds, 24, 1).made.castings
     == [Casting { mold: molds[2], quantity: 2 }, Casting { mold: molds[1], quantity: 1 }]
 }
 
 test "molds that are used equally stay in her order" {
   molds = tiles_of(each("s... ....", ".... s..."))
-  made = lay(brief_for(grid_of("##.#.#"), molds), molds, 24, 1)
+  made = lay(brief_for(grid_of("##.#.#"), molds), molds, 24, 1).made
   expect made.castings == molds.map(mold => Casting { mold, quantity: 2 })
 }
 
@@ -47,19 +47,43 @@ test "the kitchen's molds lay the bathroom" {
   kitchen = Brief { grid: Grid { columns: 12, rows: 8 }, edges: [:stem, :stripe], mold_limit: 8 }
   molds = design.create(kitchen, 24, seed).castings.map(casting => casting.mold)
   bathroom = brief_for(Grid { columns: 20, rows: 6 }, molds)
-  made = lay(bathroom, molds, 24, seed)
+  Outcome { made, added_plain } = lay(bathroom, molds, 24, seed)
   expect_rules(bathroom, made)
-  expect made.castings.all(casting => molds.has(casting.mold))
+  expect not added_plain and made.castings.all(casting => molds.has(casting.mold))
 }
 
 test "a wall that takes more molds than she allows is refused, but unused ones don't count" {
   grid = grid_of("###")
   molds = tiles_of("oooo d.d. d...")
-  expect lay(brief_for(grid, molds, 2), molds, 24, 1).castings.size == 2
+  expect lay(brief_for(grid, molds, 2), molds, 24, 1).made.castings.size == 2
   expect lay(brief_for(grid, molds, 1), molds, 24, 1) fails :too_many(2, 1)
 }
 
-test "molds that complete no layout are refused" {
-  molds = tiles_of("ss..")
-  expect lay(brief_for(grid_of("###"), molds), molds, 24, 1) fails :no_layout
+test "adding the plain mold gives the same wall as naming it" {
+  molds = tiles_of("s...")  // It takes a search to rule these out, and that uses random numbers.
+  brief = brief_for(Grid { columns: 5, rows: 3 }, molds)
+  named = lay(brief, tiles_of("s... ...."), 24, 1)
+  expect not named.added_plain
+  expect lay(brief, molds, 24, 1) == Outcome { made: named.made, added_plain: true }
+}
+
+type Short = Int where 1 <= it <= 5
+
+test "any molds on any small shape give a wall of just those, or the plain one as well" (
+  columns: Short,
+  rows: Short,
+  openings: [Bool; 25],
+  given: List<Tile>,
+  seed: Int,
+) {
+  set_time_limit(120s)
+
+  // Few molds fill a wall by themselves, but dashes often do.
+  molds = molds_named((given + tiles_of(each("", "s...", "s... s.s."))).map(mold => mold.words()))
+  brief = brief_for(Grid.cut(columns, rows, cell => openings[cell]), molds, 25)
+  Outcome { made, added_plain } = lay(brief, molds, 24, seed)
+  expect_rules(brief, made)
+  for casting in made.castings {
+    expect molds.has(casting.mold) or (added_plain and casting.mold == tile.plain)
+  }
 }
