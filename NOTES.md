@@ -28,7 +28,8 @@
 - A tile may be set any of four ways up, but is never mirrored.
 - A patch repeats if an earlier one has the same four tiles the same way up. So a turned copy isn't a
   repeat, and a patch that occurs three times counts as two.
-- A tile's curves follow from its four edges, so no two molds have the same edges.
+- A tile's curves follow from its four edges, so no two molds have the same edges. A mold that's
+  named another way up has the same picture turned, down to its leaves and petals.
 - A repeat is decided by the four tiles alone. A shape that recurs on other tiles isn't one, though
   small closed rings count against a set.
 - If layouts tie on repeats, the one that shows the chosen edges most evenly and fully, with the

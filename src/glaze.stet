@@ -2,7 +2,7 @@
 import markup
 import vectors { vec2 }
 import ./curves { Curve, Figure, Point }
-import ./tile { Edge, Tile }
+import ./tile { Edge, Side, Tile }
 
 const cream = "#f7f1e1"
 const grout = "#ddd3bc"
@@ -32,13 +32,13 @@ fn strokes(edge: Edge) -> List<Stroke> {
 // The tile's picture, centered on (0, 0).
 pub fn paint(mold: Tile) -> Html {
   figures = curves.figures(mold)
-  layers = figures.map(figure => paint_figure(figure, figures))
+  layers = figures.map(figure => paint_figure(figure, figures, mold.head()))
   """
     <rect x="-50" y="-50" width="100" height="100" fill="{cream}" stroke="{grout}"/>{layers}
     """
 }
 
-fn paint_figure(figure: Figure, all_figures: [Figure]) -> Html {
+fn paint_figure(figure: Figure, all_figures: [Figure], head: Side) -> Html {
   path = figure.curves.map(curve => path_data(curve)).join(" ")
   var parts = List<Html>()
   for stroke in strokes(figure.edge) {
@@ -49,7 +49,7 @@ fn paint_figure(figure: Figure, all_figures: [Figure]) -> Html {
 
   if figure.edge == :stem { parts.append(leaves(figure, all_figures)) }
   if figure.edge == :beads { parts.append(beads(figure)) }
-  if figure.tip is some(tip) { parts.append(finial(figure.edge, tip)) }
+  if figure.tip is some(tip) { parts.append(finial(figure.edge, tip, head)) }
   Html.join(parts)
 }
 
@@ -128,11 +128,11 @@ fn beads(string: Figure) -> List<Html> {
 }
 
 // What a loose end finishes in.
-fn finial(edge: Edge, tip: Point) -> List<Html> {
+fn finial(edge: Edge, tip: Point, head: Side) -> List<Html> {
+  petals = List.filled_by(6, i => tip + toward(F64(90 * Int(head) + 60 * i).to_radians(), 7.0))
   match edge {
     :blank => []
-    :stem => List.filled_by(6, i => disc(tip + toward(F64(60 * i).to_radians(), 7.0), 4.2, rust))
-      + [disc(tip, 3.8, ochre)]
+    :stem => petals.map(petal => disc(petal, 4.2, rust)) + [disc(tip, 3.8, ochre)]
     :stripe => [disc(tip, 12.0, cobalt), disc(tip, 7.5, cream), disc(tip, 4.0, ochre)]
     :beads => [disc(tip, 9.0, ochre), disc(tip, 3.5, cream)]
     :ribbon => [disc(tip, 10.0, rust), disc(tip, 4.0, cream)]

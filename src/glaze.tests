@@ -61,3 +61,26 @@ test "no bead or finial reaches a side, where it would be cut off at the joint" 
     }
   }
 }
+
+// Every point of a picture's paths, and then the center of each of its circles.
+fn points_in(picture: Str) -> List<Point> {
+  pairs = tags(picture, "path")
+      .flat_map(path => attribute(path, "d").words().map(word => Text(word.trim_chars(letters))))
+    + tags(picture, "circle").map(circle => "{attribute(circle, "cx")},{attribute(circle, "cy")}")
+  pairs.map(text => {
+    [x, y] = text.split(',').filter_map(number => number.to_float()) else panic("it's no point")
+    vec2(x, y)
+  })
+}
+
+const letters = ascii_set("MCQZ")
+
+test "a mold that's named another way up has the same picture, turned, down to its leaves" {
+  for mold in tile.possible_molds(Edge.all) {
+    var expected = points_in(paint(mold).xml())
+    for named in tile.tiles_from([mold]) {
+      expect points_in(paint(named).xml()) == expected
+      expected = expected.map(point => vec2(-point.y, point.x))
+    }
+  }
+}

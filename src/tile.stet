@@ -40,9 +40,18 @@ pub fn from_words(words: Str) -> Tile? {
   }
 }
 
-// The sides that have this edge, in clockwise order from the top.
+// The side that's on top when this mold is listed in `possible_molds`. Its picture is drawn from
+// there, so that its leaves and petals are the same whichever way up it's named.
+pub fn Tile.head(self) -> Side {
+  Side.all.min_by(side => {
+    [side.opposite.clockwise, side.opposite, side.clockwise, side].map(one => Int(@edge(one)))
+  }) else panic("a tile has sides")
+}
+
+// The sides that have this edge, in clockwise order from the head.
 pub fn Tile.sides_with(self, edge: Edge) -> List<Side> {
-  Side.all.filter(side => @edge(side) == edge)
+  head = @head()
+  [head, head.clockwise, head.opposite, head.opposite.clockwise].filter(side => @edge(side) == edge)
 }
 
 pub fn Tile.count_of(self, edge: Edge) -> Int {

@@ -2,7 +2,7 @@ const bend = Tile { ..plain, top: :stem, right: :stem }
 
 test "a quarter turn is clockwise" {
   expect bend.turned() == Tile { ..plain, right: :stem, bottom: :stem }
-  expect bend.turns()[3].sides_with(:stem) == [:top, :left]
+  expect bend.turns()[3].sides_with(:stem) == [:left, :top]
 }
 
 test "four quarter turns change nothing" (tile: Tile) { expect tile.turns()[3].turned() == tile }
@@ -50,6 +50,10 @@ test "each possible mold is listed once" {
   expect possible_molds([:stem, :blank, :stripe, :stem]).size == 24
   expect possible_molds([:stem, :stripe, :beads]).size == 70
   expect possible_molds(Edge.all).size == 165
+}
+
+test "each possible mold is listed with its head on top" {
+  expect possible_molds(Edge.all).all(mold => mold.head() == :top)
 }
 
 test "any tile has exactly one possible mold" (tile: Tile) {
