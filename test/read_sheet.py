@@ -175,8 +175,11 @@ def shaded_places(section):
     return places
 
 
-def check(columns, rows, mold_limit, edges, has_tile=None):
-    """Checks a rectangle, or the shape that `has_tile` draws in it. Returns the number of repeats."""
+Checked = collections.namedtuple("Checked", "repeats molds")
+
+
+def check(columns, rows, mold_limit, edges, has_tile=None, shelf=()):
+    """Checks a rectangle, or the shape that `has_tile` draws in it, with any molds from a shelf."""
     places = drawn = {(x, y) for x in range(columns) for y in range(rows)}
     size = f"--columns {columns} --rows {rows}"
     if has_tile:
@@ -186,8 +189,10 @@ def check(columns, rows, mold_limit, edges, has_tile=None):
             for y in range(rows):
                 print("".join("#" if (x, y) in drawn else "." for x in range(columns)), file=file)
 
-    options = f"{size} --molds {mold_limit} {edges}".split()
-    ran = subprocess.run([os.environ["PROGRAM"], *options], stdout=subprocess.PIPE, check=True)
+    choice = " ".join("--use " + ",".join(mold) for mold in shelf) or edges
+    options = f"{size} --molds {mold_limit} {choice}".split()
+    ran = subprocess.run([os.environ["PROGRAM"], *options], capture_output=True)
+    assert ran.returncode == 0, ran.stderr
     sheet = ElementTree.fromstring(ran.stdout)
     check_nothing_is_hidden(sheet)
     check_numbers(sheet, columns, rows)
@@ -202,6 +207,9 @@ def check(columns, rows, mold_limit, edges, has_tile=None):
     assert len(pictures) == len(molds) <= mold_limit
     assert {edge for mold in molds.values() for edge in mold} - {"blank"} == set(edges.split())
     assert list(quantities.values()) == sorted(quantities.values(), reverse=True)
+    if shelf:
+        added = [("blank",) * 4] if b"added the plain mold" in ran.stderr else []
+        assert set(molds.values()) <= {*shelf, *added}
 
     # On a square that isn't turned, the red mark is at the top.
     mark = points_of(plan_cell.find(SVG + "path"))
@@ -226,12 +234,12 @@ def check(columns, rows, mold_limit, edges, has_tile=None):
     words = "\n".join(text.text for text in sheet.findall(SVG + "text")).replace(",", "")
     assert f"patches: {repeats} of {len(patches)} " in words
     assert f"Cast {len(drawn)} tile" in words
-    return repeats
+    return Checked(repeats, list(molds.values()))
 
 
-check(12, 8, 8, "stem stripe")
+kitchen = check(12, 8, 8, "stem stripe").molds
 check(1, 40, 3, "beads")
-check(9, 7, 200, "stem stripe beads ribbon")
+many = check(9, 7, 200, "stem stripe beads ribbon").molds
 check(301, 200, 8, "stem stripe ribbon")
 
 # A door under a row of openings, and a large wall with windows and a lone tile.
@@ -247,4 +255,12 @@ for has_tile in [
     lambda x, y: x >= 25 or y == 3,  # a strip that joins it
     lambda x, y: x < 40 or (x == 50 and y > 0),  # a strip on its own
 ]:
-    assert check(65, 24, 8, "stem stripe", has_tile) <= 20
+    assert check(65, 24, 8, "stem stripe", has_tile).repeats <= 20
+
+# Second walls, from the words on those sheets: as they're printed, and turned.
+check(20, 6, 8, "stem stripe", shelf=kitchen)
+check(301, 200, 8, "stem stripe", shelf=[mold[2:] + mold[:2] for mold in kitchen])
+check(30, 20, 200, "stem stripe beads ribbon", shelf=[mold[1:] + mold[:1] for mold in many])
+
+# The lone tile needs the plain mold.
+check(4, 2, 2, "stem", lambda x, y: x < 2 or (x, y) == (3, 0), [("blank", "stem", "stem", "blank")])
