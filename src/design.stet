@@ -10,24 +10,28 @@ pub data Casting { mold: Tile, quantity: Size }
 // `layouts` has every layout that was completed with the selected molds, and `wall` is one of them.
 pub data Design { wall: Wall, castings: List<Casting>, layouts: List<Wall> }
 
+// What's true of any design, whether its molds were selected or are her own.
+pub spec fn keeps_the_rules(design: Design, brief: Brief) -> Bool {
+  Design { wall, castings, layouts } = design
+
+  // A Wall's own claims then say that its joints match and its border is blank.
+  is_laid_from(wall, brief.grid, castings.map(casting => casting.mold))
+    and castings.size <= brief.mold_limit
+    and every casting in castings {
+      casting.quantity > 0
+        and casting.quantity == wall.tiles().count(laid => casting.mold.casts(laid))
+    }
+    // No tile is counted under two molds, and none has an edge that she didn't choose.
+    and every laid in wall.tiles() {
+      castings.count(casting => casting.mold.casts(laid)) == 1 and tile.has_only(laid, brief.edges)
+    }
+    and layouts.has(wall)
+    and every other in layouts { wall.repeats() <= other.repeats() }
+}
+
 // Selects molds, and tries that many times to lay the wall with them.
 pub fn create(brief: Brief, tries: Count, seed: Int) -> Design {
-  // A Wall's own claims then say that its joints match and its border is blank.
-  claim is_laid_from(result.wall, brief.grid, result.castings.map(casting => casting.mold))
-  claim result.castings.size <= brief.mold_limit
-  claim every casting in result.castings {
-    casting.quantity > 0
-      and casting.quantity == result.wall.tiles().count(laid => casting.mold.casts(laid))
-  }
-
-  // No tile is counted under two molds, and none has an edge that she didn't choose.
-  claim every laid in result.wall.tiles() {
-    result.castings.count(casting => casting.mold.casts(laid)) == 1
-      and tile.has_only(laid, brief.edges)
-  }
-
-  claim result.layouts.has(result.wall)
-  claim every other in result.layouts { result.wall.repeats() <= other.repeats() }
+  claim keeps_the_rules(result, brief)
 
   // The design is the one from the first workable set on the shortlist, with all of its layouts.
   claim before from_first_workable(asked, sets, allowed_tries) {
@@ -106,11 +110,17 @@ fn from_first_workable(brief: Brief, sets: [List<Tile>], tries: Count, edit rng:
 }
 
 // Whether the wall is laid from these molds and counted by them, and is the best of the layouts.
-spec fn is_made_from(design: Design, grid: Grid, molds: [Tile]) -> Bool {
+pub spec fn is_made_from(design: Design, grid: Grid, molds: [Tile]) -> Bool {
   is_laid_from(design.wall, grid, molds)
     and design.castings == castings_for(design.wall.tiles(), molds)
     and design.layouts.has(design.wall)
     and every other in design.layouts { design.wall.repeats() <= other.repeats() }
+}
+
+pub proof fn own_molds_keep_the_rules(design: Design, brief: Brief, molds: [Tile]) {
+  require is_made_from(design, brief.grid, molds), design.castings.size <= brief.mold_limit
+  require tile.are_distinct(molds), every mold in molds { tile.has_only(mold, brief.edges) }
+  claim keeps_the_rules(design, brief)
 }
 
 // The design from these molds, or none if they complete no layout.
@@ -177,6 +187,7 @@ fn least_repetitive(brief: Brief, walls: [Wall]) -> Wall? {
 // The molds that a wall's tiles use, with the number that each casts.
 fn castings_for(tiles: [Tile], molds: [Tile]) -> List<Casting> {
   claim result.size <= molds.size
+  claim every casting in result { molds.has(casting.mold) }
   claim every laid in tiles {
     result.count(casting => casting.mold.casts(laid)) == molds.count(mold => mold.casts(laid))
   }

@@ -8,6 +8,8 @@ import ./shelf
 import ./tile { Edge, Tile }
 import ./wall { Grid, Span }
 
+const plain_notice = "tiles: added the plain mold, since yours completed no layout"
+
 // Designs a few edge-matched tiles, lays a wall with them, and writes an SVG of both.
 // For a wall with openings, draw it in a text file and pass that to --shape. Write one line for
 // each row, top first and all of one length, with # for a tile and . for an opening.
@@ -42,11 +44,25 @@ Options is cli.Cli {
 }
 
 fn Options.grid(self) -> Grid {
+  claim if succeeds {
+    if @shape is some(file) {
+      any io.read(path, _) returned contents {
+        path == file.path() and drawing.parse(contents) returned result
+      }
+    } else {
+      result == Grid { columns: @columns else 12, rows: @rows else 8 }
+    }
+  }
+
   file = @shape else return Grid { columns: @columns else 12, rows: @rows else 8 }
   drawing.parse(io.read(file.path()))
 }
 
-fn Options.own_molds(self) -> List<Tile> { shelf.molds_named(@use.map(name => name.text())) }
+fn Options.own_molds(self) -> List<Tile> {
+  claim if succeeds { shelf.are_named_by(result, @use.map(name => name.text())) }
+
+  shelf.molds_named(@use.map(name => name.text()))
+}
 
 fn Options.brief(self, own_molds: [Tile]) -> Brief {
   Brief {
@@ -66,20 +82,31 @@ fn main() -> u8 {
   // The limits that the design is proved to keep are the ones on the command line.
   claim before design.create(asked, tries, seed) {
     any cli.read<Options> returned given {
-      is_her_wall = if given.shape is some(file) {
-        any io.read(path, _) returned contents {
-          path == file.path() and drawing.parse(contents) returned asked.grid
-        }
-      } else {
-        asked.grid == Grid { columns: given.columns else 12, rows: given.rows else 8 }
-      }
-
-      is_her_wall
+      given.use.is_empty()
+        and Options.grid(given) returned asked.grid
         and asked.mold_limit == given.molds
         and asked.edges == (if given.edges.is_empty() { [:stem, :stripe] } else { given.edges })
         and tries == given.tries
         and seed == given.seed
     }
+  }
+
+  // With --use, the molds are those that she named, and her edges are the ones on them.
+  claim before shelf.lay(asked, molds, tries, seed) {
+    any cli.read<Options> returned given {
+      given.edges.is_empty()
+        and Options.own_molds(given) returned molds
+        and Options.grid(given) returned asked.grid
+        and asked.mold_limit == given.molds
+        and asked.edges == shelf.edges_on(molds)
+        and tries == given.tries
+        and seed == given.seed
+    }
+  }
+
+  // If the plain mold was added, she's told.
+  claim after shelf.lay returned outcome {
+    if result == 0 and outcome.added_plain { io.print_error(plain_notice) called }
   }
 
   // The sheet is drawn from that design, unchanged.
@@ -120,10 +147,7 @@ fn main() -> u8 {
   }
 
   io.print_error(sheet.summary(made))
-  if added_plain {
-    io.print_error("tiles: added the plain mold, since yours completed no layout")
-  }
-
+  if added_plain { io.print_error(plain_notice) }
   for edge in brief.missing_from(made.wall) {
     io.print_error("tiles: the wall has no {edge.name}. More molds or a larger wall may make room.")
   }

@@ -21,8 +21,13 @@ pub Refusal is Shown {
 
 // The molds that these names stand for, each the way up that it was first given.
 pub fn molds_named(names: [Text]) -> List<Tile> {
+  claim succeeds == every name in names { tile.from_words(name) is not none }
+  claim if succeeds { tile.are_distinct(result) and are_named_by(result, names) }
+
   var molds = List<Tile>()
-  for name in names {
+  for index, name in names {
+    invariant tile.are_distinct(molds) and are_named_by(molds, names[..index])
+
     mold = tile.from_words(name) else fail BadName { name }
     tile.add_mold(edit molds, mold)
   }
@@ -30,13 +35,65 @@ pub fn molds_named(names: [Text]) -> List<Tile> {
   molds
 }
 
+// Whether each of the molds is named just as it stands, and each name is a turn of one of them.
+pub spec fn are_named_by(molds: [Tile], names: [Text]) -> Bool {
+  every mold in molds {
+    any name in names { tile.from_words(name) == mold }
+  }
+    and every name in names {
+      tile.from_words(name) is some(named) and any mold in molds { mold.casts(named) }
+    }
+}
+
 // The edge types that are on these molds.
 pub fn edges_on(molds: [Tile]) -> List<Edge> {
+  claim every edge: Edge {
+    result.has(edge)
+      == any mold in molds { [mold.top, mold.right, mold.bottom, mold.left].has(edge) }
+  }
+
   Edge.all.filter(edge => molds.any(mold => mold.count_of(edge) > 0))
 }
 
 // Lays the wall with her molds, or if they complete no layout, with the plain mold as well.
 pub fn lay(brief: Brief, molds: [Tile], tries: Count, seed: Int) -> Outcome {
+  proved require tile.are_distinct(molds)
+  proved require every mold in molds { tile.has_only(mold, brief.edges) }
+  claim if succeeds { design.keeps_the_rules(result.made, brief) }
+
+  // She never has to make a mold that she isn't told about, or to look for one of hers turned.
+  claim if succeeds {
+    every casting in result.made.castings {
+      molds.has(casting.mold) or (result.added_plain and casting.mold == tile.plain)
+    }
+  }
+
+  // Her molds are tried in full by themselves, and with the plain mold only if that came to
+  // nothing.
+  claim before design.from_set(asked, offered, allowed_tries) {
+    asked == brief
+      and allowed_tries == tries
+      and offered == (if design.from_set.calls.size == 0 { molds } else { molds + [tile.plain] })
+      and every design.from_set returned found { found is none }
+  }
+
+  claim if succeeds {
+    design.from_set returned some(result.made)
+      and design.from_set.calls.size == if result.added_plain { 2 } else { 1 }
+  }
+
+  // She's refused only if there's no layout even with the plain mold, or the wall is over her
+  // limit.
+  claim if fails {
+    design.from_set(molds: molds) called
+      and (molds.has(tile.plain)
+        or design.from_set.calls.size == 2
+        or design.from_set returned some(_))
+      and every design.from_set returned found {
+        if found is some(made) { made.castings.size > brief.mold_limit }
+      }
+  }
+
   var found = from_seed(brief, molds, tries, seed)
   added_plain = found is none and not molds.has(tile.plain)
   if added_plain { found = from_seed(brief, molds + [tile.plain], tries, seed) }
@@ -47,11 +104,15 @@ pub fn lay(brief: Brief, molds: [Tile], tries: Count, seed: Int) -> Outcome {
     fail Refusal.too_many(made.castings.size, brief.mold_limit)
   }
 
+  spec offered = if added_plain { molds + [tile.plain] } else { molds }
+  proof design.own_molds_keep_the_rules(made, brief, offered)
   Outcome { made, added_plain }
 }
 
 // Each laying starts from the seed, so adding the plain mold gives the same wall as naming it.
 fn from_seed(brief: Brief, molds: [Tile], tries: Count, seed: Int) -> Design? {
+  claim if result is some(made) { design.is_made_from(made, brief.grid, molds) }
+
   var rng = random.new(seed)
   design.from_set(brief, molds, tries, edit rng)
 }

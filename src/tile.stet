@@ -40,6 +40,9 @@ pub fn from_words(words: Str) -> Tile? {
   }
 }
 
+// The words under a mold are read as that very mold, the same way up.
+pub proof fn words_are_read_back(mold: Tile) { claim from_words(mold.words()) == mold }
+
 // The side that's on top when this mold is listed in `possible_molds`. Its picture is drawn from
 // there, so that its leaves and petals are the same whichever way up it's named.
 pub fn Tile.head(self) -> Side {
