@@ -33,11 +33,31 @@ Edges beside an opening are blank, so a tile that touches no other is plain, whi
 molds. Separate pieces share the molds and the count of repeats. On the sheet, openings are empty
 gray areas, and the plan's column and row numbers count them.
 
+## A second wall from the same molds
+Under each mold, the sheet gives its edges as pictured: top, right, bottom, left. To lay another wall
+from molds that you already have, copy those words to `--use`, once for each mold:
+
+    out/tiles --use stem,stripe,blank,blank --use stem,blank,blank,blank \
+      --use stripe,blank,blank,blank --columns 20 --rows 6 --out bathroom.svg
+
+No set is selected then, and your edge types are those on your molds, so don't give any others.
+`--shape`, `--tries` and `--seed` work as usual.
+- A mold that's given twice, even turned, counts once, and is pictured the way up that you first gave
+  it. Its mirror image may be another mold. One that the wall doesn't use is left off the sheet, so
+  the molds' numbers may differ from your first sheet's.
+- If your molds complete no layout, the wall is laid again with the plain mold as well, and standard
+  error says `added the plain mold`. If there's still no layout, it says so and exits with 1. That can
+  happen on a large wall, where the search gives up: a lone corner mold lays 41 by 41, but not 101 by
+  101.
+- `--molds` still applies, and is 8 by default. If the wall takes more molds than that, counting the
+  plain one, it says how many and exits with 1. Raise `--molds` to get that wall.
+
 ## How it works
 1. It selects molds by laying samples of the wall, changing one mold at a time. It looks for a set
    that repeats little, leaves many choices and shows each chosen edge (src/selection.stet). A small
    shape is its own sample. A larger one is sampled at its roomiest part, and a set must also fill a
-   miniature that has every piece, notch and strip (src/sample.stet).
+   miniature that has every piece, notch and strip (src/sample.stet). `--use` skips this
+   step, and has no other set to go on to (src/shelf.stet).
 2. It fills the wall by narrowing the choices and backtracking, and tries first the tile that makes
    the rarest patch (src/choices.stet, src/layout.stet).
 3. It does that 24 times, and keeps the layout with the fewest repeats. If that's short of your
@@ -57,35 +77,49 @@ For every design that the program makes, with the options that it read:
   and none for a `.`, and without one it has no gaps. A drawing is refused just when its lines break
   the rules above, and then no sheet is written. Splitting the file into lines is only tested.
 - Touching edges have the same type, and only blank edges face an opening or the outside.
-- There are no more molds than you allowed, and no edge types but yours and blank.
+- There are no more molds than you allowed, and no edge types but yours and blank. With `--use`, the
+  number of molds is checked on every call, and a wall with too many is refused.
 - Each tile comes from exactly one listed mold, turned but not mirrored. Each mold's quantity is the
   number of its tiles on the wall, and is never 0.
-- Every layout that your tries complete with the selected set is compared, and none has fewer repeated
-  patches than the one that's chosen. The count takes in each square of four tiles exactly once, and
-  none that has an opening. Samples don't compete, and nor do the layouts of a set that gave way.
-  Either may have had fewer repeats.
+- Every layout that your tries complete with the selected set, or your own, is compared, and none has
+  fewer repeated patches than the one that's chosen. The count takes in each square of four tiles
+  exactly once, and none that has an opening. Samples don't compete, and nor do the layouts of a set
+  that gave way. Either may have had fewer repeats.
+- The picture and the plan are drawn from a list that has each place on the wall once, with a mold
+  number and a turn that give the very tile that was laid there, or with nothing at an opening.
+- The edges that are found to be missing are just those of yours, blank aside, that no tile has.
+- A mold's four words are read back as that very mold, the same way up. Printing them under the right
+  picture is only tested.
+
+Without `--use`:
 - The set with the best score is tried first, if it beat plain tiles. A set only gives way to the
   next on the shortlist if all your tries with it fail or its wall is short of edges, and the list
   ends with plain tiles.
 - The wall shows all your edges, or at least one for each mold that you allow beyond the first. If
   it's short of that, every set on the shortlist was tried, and no set's chosen wall showed more.
-- The picture and the plan are drawn from a list that has each place on the wall once, with a mold
-  number and a turn that give the very tile that was laid there, or with nothing at an opening.
-- The edges that are found to be missing are just those of yours, blank aside, that no tile has.
+
+With `--use`:
+- Every listed mold is one that you named, a way up that you named it, or else it's the plain mold
+  and a run that succeeds tells you that it was added. That it's the first way up is only tested.
+- Your tries are made with all of your molds, and again with the plain mold only if none of them
+  completed a layout. They're refused only if there's no layout even with the plain mold, or the
+  chosen one takes more molds than you allowed, and then no sheet is written.
 
 ## What's only tested
-The proofs don't say that a search succeeds, or that a score is a good one, and they stop before any
-text is written. These rest on tests:
+The proofs don't say that a search succeeds, or that a score is a good one, and they stop before the
+sheet's text is written. These rest on tests:
 - That the search finds a layout whenever there is one, unless it gives up first. It's compared with
   trying everything, on small walls.
-- That a design is always found, and is any good. With the default tries it has few repeats, isn't
-  short of edges unless the wall is tiny, and isn't plain if you choose an edge and have two molds and
-  two tiles that touch. If even plain tiles failed, the program would stop with a panic and write no
-  sheet.
+- That without `--use` a design is always found, and is any good. With the default tries it has few
+  repeats, isn't short of edges unless the wall is tiny, and isn't plain if you choose an edge and
+  have two molds and two tiles that touch. If even plain tiles failed, the program would stop with a
+  panic and write no sheet.
 - That the molds suit the whole shape, so that a notch, a lone tile or a strip doesn't dull the rest.
 - That the command line is read, and the sheet and the messages are written, as described.
-- That each edge is painted alike on all 165 possible molds, so that curves meet at every joint.
+- That each edge is painted alike on all 165 possible molds, so that curves meet at every joint, and
+  that a mold that's named another way up has the same picture, turned.
 - That the SVG shows the design. test/read_sheet.py, which needs Python 3.10, casts the molds as
   they're pictured and sets them by the plan, on walls of up to 60,000 tiles. It checks that this
   keeps the rules, uses up the quantities and gives the wall in the picture, and that all of it is on
-  the page. It also checks that just the openings are gray, and where the plan's numbers stand.
+  the page. It also checks that just the openings are gray, where the plan's numbers stand, and that
+  the words under each mold are its edges and are clear of all else. It lays second walls from them.
