@@ -46,9 +46,9 @@ No set is selected then, and your edge types are those on your molds, so don't g
   it. Its mirror image may be another mold. One that the wall doesn't use is left off the sheet, so
   the molds' numbers may differ from your first sheet's.
 - If your molds complete no layout, the wall is laid again with the plain mold as well, and standard
-  error says `added the plain mold`. If there's still no layout, it says so and exits with 1. That can
-  happen on a large wall, where the search gives up: a lone corner mold lays 41 by 41, but not 101 by
-  101.
+  error says `added the plain mold`. If there's still no layout, it says so and exits with 1.
+- Either can happen just because the search gave up, most often on a wide wall, and for some molds on
+  one as small as 20 by 6. So before you make a plain mold, try more `--tries` or another `--seed`.
 - `--molds` still applies, and is 8 by default. If the wall takes more molds than that, counting the
   plain one, it says how many and exits with 1. Raise `--molds` to get that wall.
 
@@ -81,29 +81,35 @@ For every design that the program makes, with the options that it read:
   number of molds is checked on every call, and a wall with too many is refused.
 - Each tile comes from exactly one listed mold, turned but not mirrored. Each mold's quantity is the
   number of its tiles on the wall, and is never 0.
-- Every layout that your tries complete with the selected set, or your own, is compared, and none has
-  fewer repeated patches than the one that's chosen. The count takes in each square of four tiles
-  exactly once, and none that has an opening. Samples don't compete, and nor do the layouts of a set
-  that gave way. Either may have had fewer repeats.
-- The picture and the plan are drawn from a list that has each place on the wall once, with a mold
-  number and a turn that give the very tile that was laid there, or with nothing at an opening.
-- The edges that are found to be missing are just those of yours, blank aside, that no tile has.
-- A mold's four words are read back as that very mold, the same way up. Printing them under the right
-  picture is only tested.
+- Of the layouts that your tries complete with the selected set, or your own, none has fewer repeated
+  patches than the chosen one. Each square of four tiles is counted once, and none with an opening. A
+  sample, or another set's layout, may have had fewer repeats.
+- Each tile is given its own place, and a mold number and a turn that make that very tile. An opening
+  is given no tile. Drawing the picture and the plan from those is only tested.
+- An edge of yours, other than blank, counts as missing just when no tile has it. The warning about it
+  is only tested.
+- `--use` reads a mold's four words as that very mold, the same way up. That they match the picture
+  above them is only tested.
 
 Without `--use`:
-- The set with the best score is tried first, if it beat plain tiles. A set only gives way to the
-  next on the shortlist if all your tries with it fail or its wall is short of edges, and the list
-  ends with plain tiles.
-- The wall shows all your edges, or at least one for each mold that you allow beyond the first. If
-  it's short of that, every set on the shortlist was tried, and no set's chosen wall showed more.
+- Sets of molds are tried from a shortlist. It starts with the one that scored best on the samples, if
+  that beat plain tiles, and ends with plain tiles. A set is passed over only if none of your tries
+  completes a layout with it, or its wall lacks one of your edges.
+- Each set is judged by its least repetitive wall. Of those, none has more of your edges than the one
+  that you get.
+- The whole shortlist is tried before you get a wall that's short of edges. That means one that shows
+  neither all of your edges, nor one for each mold that you allow beyond the first. This is proved if
+  you allow two molds, or five or more. With three or four, it's proved for a plain wall, and otherwise
+  only tested.
 
 With `--use`:
-- Every listed mold is one that you named, a way up that you named it, or else it's the plain mold
-  and a run that succeeds tells you that it was added. That it's the first way up is only tested.
+- Every listed mold is one that you named, or else it's the plain mold and you're told that it was
+  added. It stands a way up that you named it. That it's the first way up is only tested.
 - Your tries are made with all of your molds, and again with the plain mold only if none of them
-  completed a layout. They're refused only if there's no layout even with the plain mold, or the
-  chosen one takes more molds than you allowed, and then no sheet is written.
+  completed a layout.
+- Your molds are refused only if no try completes a layout even with the plain mold, or the chosen
+  layout takes more molds than you allowed. Then no sheet is written. A refusal doesn't mean that no
+  such wall exists.
 
 ## What's only tested
 The proofs don't say that a search succeeds, or that a score is a good one, and they stop before the
