@@ -47,3 +47,52 @@ No bug found. Four things that could hurt a user are listed below, for the owner
 4. **Should `--out` be allowed to replace the drawing?** `--shape k.txt --out k.txt` exits with 0, and
    the SVG takes the drawing's place without a warning. So it does if `--out` is a link to the drawing.
    NOTES.md says that `--out` replaces a file that's there, and makes no exception.
+
+## 2027-01-08, at 0d1721a, a second look, mostly at the selection of molds
+No bug found. There are three more things for the owner to decide.
+
+### What I tried
+- Over 7,000 runs, compared by repeats, missing edges and time. I didn't check their joints again.
+  They took in 900 walls with and without a notch, lone tile, strip, stair or empty margin, and 1 to
+  165 molds. With the default options no such feature dulled a wall, and the kitchen of the `--shape`
+  ticket had at most 2 repeats for seeds 1 to 150.
+- Gables, stairs, discs, arches and a facade, of 3,000 to 10,000 tiles, with 1 to 8 molds: each took at
+  most 1.2 s. A million tries at 12 by 8 took 31 s and 1.3 GB.
+- The largest wall, and one of 100,000 each way, exit with 102 at once, as NOTES.md says. I stopped one
+  of 10,000 each way at 5 GB, so I haven't seen memory run out gradually.
+- `--out` to a FIFO, a device, a dangling link and odd names, and four runs saving to one file at once,
+  which left one whole sheet. Repeated options, and odd spellings of numbers and edges.
+- Sheets with 99 molds and with 150 columns, in a browser. Both need zooming, and nothing is cut off.
+
+### For the owner to decide, worst first
+1. **Should a column of openings at the side cost you an edge?**
+
+       python3 -c "print(('#'*24+'.\n')*21)" > margin.txt
+       tiles stem stripe beads ribbon --molds 4 --shape margin.txt
+
+   These are the same 504 tiles as `-c 24 -r 21`, which shows all four edges for seeds 1 to 10. The
+   drawing lacks one for all ten seeds, and 2,000 tries don't help. It says `the wall has no stem. More
+   molds or a larger wall may make room`, though there is room: the rectangle's four molds lay it with
+   `--use`. The same happens with two edges and two molds, and with three of each. With
+   `stem --molds 1` the whole wall is plain. For one to three molds I also put two tiles at the top of
+   that column, with the same result. I don't count it as a bug, since you're warned, NOTES.md asks
+   only for an edge for each mold beyond the first, and you've allowed one mold to leave a wall plain.
+
+2. **Should a border have two thirds of its patches repeated, with a mold to spare?**
+
+       tiles stem stripe beads ribbon -c 100 -r 2
+
+   This gives 66 repeats of 99, from seven molds, and still 66 with 2,000 tries. `--molds 4` gives 34,
+   and `--seed 4` gives 3. At 60 by 2 it's 29 of 59, and none with `--seed 4`. README.md says that a
+   better set may exist and that strips repeat sooner, but not that the seed can matter this much.
+
+3. **How many more repeats may a lone tile bring?**
+
+       python3 -c "print(('#'*40+'..\n')*23+'#'*40+'.#')" > lone.txt
+       tiles stem --molds 4 --shape lone.txt
+
+   For seeds 1 to 10 this has 171 to 186 repeats of 897, where the 40 by 24 by itself has 15 to 22. The
+   plain mold accounts for little of that. It and `stem,blank,blank,blank`, `stem,stem,blank,blank` and
+   `stem,stem,stem,blank` lay the drawing with 35 to 42. NOTES.md says that a lone tile mustn't leave
+   the rest dull. The wall has long, varied paths and no flowers, and didn't look dull to me, but if
+   you judge that by repeats, it breaks the rule.
