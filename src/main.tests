@@ -127,6 +127,20 @@ test "a faulty or missing drawing prints no sheet, and leaves --out as it was" w
   })
 }
 
+test "--out may not be the drawing" with scenarios {
+  with_tool(() => {
+    write_file("k.txt", "##.#\n##..\n")
+    for options in ["--out k.txt", "--out ./k.txt", "--use stem,stem,blank,blank --out k.txt"] {
+      expect run_command("--shape k.txt {options}")
+        == refusal("--out is the same file as --shape, and would replace your drawing")
+      expect read_file("k.txt") == "##.#\n##..\n"
+    }
+
+    expect run_command("--shape k.txt --out wall.svg").stderr
+      .starts_with("5 tiles in a wall of 4 by 2, from")
+  })
+}
+
 test "--help explains the drawing" with scenarios {
   with_tool(() => {
     help = run_command("--help").stdout
