@@ -117,6 +117,16 @@ fn main() -> u8 {
   // A refusal prints no sheet and leaves --out as it was, since nothing is written without a
   // design.
   claim before io.save_or_print(_, _) { design.create returned _ or shelf.lay returned _ }
+
+  // Her drawing is never overwritten: the sheet only goes to a file that was found to be another.
+  claim before io.save_or_print(out, _) {
+    any cli.read<Options> returned given {
+      if given.shape is some(file) and out is some(path) {
+        io.is_same_file(file.path(), path) returned false
+      }
+    }
+  }
+
   claim never uses files except [files.read, io.save_or_print]
 
   options = cli.read<Options>("tiles") catch e { return cli.report(e) }
