@@ -23,6 +23,7 @@
 10. With `--use`, every tile comes from a mold that I named, or from the plain mold if I was told
     that it was added.
 11. The words under a mold are its edges as pictured, and `--use` reads them as that same mold.
+12. My drawing is never overwritten.
 
 ## Other rules
 - A tile may be set any of four ways up, but is never mirrored.
@@ -56,7 +57,8 @@
   gave them. Quantities allow nothing for breakage.
 - A summary line goes to standard error. A bad option or drawing exits with 2, and a drawing that
   can't be read or a sheet that can't be saved with 1. `--out` replaces a file that's already there,
-  but a refusal leaves it as it was.
+  but a refusal leaves it as it was. If it's the drawing's file, by any path or link, that's a bad
+  option, and is reported before any fault in the drawing.
 - In a drawing, a space, a byte-order mark and a CR with no LF after it are faults like any other
   character. An empty line before the last row is a line of length 0.
 - A drawing without openings gives the very same sheet and summary as `--columns` and `--rows`.

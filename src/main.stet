@@ -58,6 +58,12 @@ fn Options.grid(self) -> Grid {
   drawing.parse(io.read(file.path()))
 }
 
+fn Options.would_replace_drawing(self) -> Bool {
+  file = @shape else return false
+  out = @out else return false
+  io.is_same_file(file.path(), out.path())
+}
+
 fn Options.own_molds(self) -> List<Tile> {
   claim if succeeds { shelf.are_named_by(result, @use.map(name => name.text())) }
 
@@ -134,6 +140,17 @@ fn main() -> u8 {
     return io.report(
       2,
       "tiles: --use: {quoted_line(e.name)} isn't four edge types with commas between them (see --help)",
+    )
+  }
+
+  would_replace_drawing = options.would_replace_drawing() catch e {
+    return io.report(1, "tiles: {e}")
+  }
+
+  if would_replace_drawing {
+    return io.report(
+      2,
+      "tiles: --out is the same file as --shape, and would replace your drawing (see --help)",
     )
   }
 
