@@ -265,6 +265,23 @@ test "it's an error if there's no layout even with the plain mold" with scenario
   })
 }
 
+fn says_it_gave_up(said: Str) -> Bool {
+  said.contains("gave up") and said.contains("more --tries") and said.contains("another --seed")
+}
+
+test "she's told if the search gave up, and what to try" with scenarios {
+  with_tool(() => {
+    refused = run_command("--use stem,stem,blank,blank -c 101 -r 101")
+    expect refused.exit_code == 1 and says_it_gave_up(refused.stderr)
+
+    // Dashes can't fill an odd wall, but it would take too long to try everything.
+    notice = report_for("--use stem,blank,blank,blank -c 15 -r 15").lines()[1]
+    expect notice.contains("added the plain mold") and says_it_gave_up(notice)
+    expect report_for("--use stem,blank,blank,blank -c 3 -r 3").lines()[1]
+      == "tiles: added the plain mold, since yours completed no layout"
+  })
+}
+
 test "--help explains --use" with scenarios {
   with_tool(() => {
     help = run_command("--help").stdout
