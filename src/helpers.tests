@@ -1,5 +1,6 @@
 // Plain versions of the rules, written from SPEC.md, and ways to write tiles and to read pictures.
 import html
+import random
 import ./design { Design }
 import ./selection { Brief }
 import ./tile { Edge, Tile }
@@ -35,6 +36,17 @@ pub fn tiles_of(text: Str) -> List<Tile> {
     bottom: edge_of(word[2]),
     left: edge_of(word[3]),
   })
+}
+
+// A few molds of stems and stripes. The two bends let many such sets fill a wall, though often only
+// after a long search.
+pub fn drawn_molds(seed: Int) -> List<Tile> {
+  var rng = random.new(seed), molds = tiles_of("ss.. dd..")
+  for mold in rng.sample(tile.possible_molds([:stem, :stripe])[1..], 4) {
+    tile.add_mold(edit molds, mold)
+  }
+
+  molds
 }
 
 // Reads a shape such as "##. ###", with a word for each row and a dot for each opening.

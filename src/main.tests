@@ -1,6 +1,6 @@
 // These tests run the real main on a simulated machine.
 import server/scenarios { CommandResult, read_file, run_command, write_file }
-import ./helpers { kitchen, tiles_of }
+import ./helpers { drawn_molds, kitchen, tiles_of }
 
 fn with_tool(scene: fn()) { scenarios.run(main, autostart: false, scene) }
 
@@ -279,6 +279,28 @@ test "she's told if the search gave up, and what to try" with scenarios {
     expect notice.contains("added the plain mold") and says_it_gave_up(notice)
     expect report_for("--use stem,blank,blank,blank -c 3 -r 3").lines()[1]
       == "tiles: added the plain mold, since yours completed no layout"
+  })
+}
+
+fn use_options(molds: [Tile]) -> Text { molds.map(mold => "--use {mold.words()}").join(" ") }
+
+test "she's never left to think that her molds can't lay a wall that they can" with scenarios {
+  with_tool(() => {
+    var doubts = 0
+    for draw in 0..30 {
+      options = "{use_options(drawn_molds(draw))} -c 14 -r {10 + draw % 4} -t 1 -o wall.svg"
+      reports = [1, 2, 3, 4].map(seed => run_command("{options} -s {seed}").stderr)
+      can_be_laid = reports.any(said => not said.contains("plain mold"))
+      for said in reports {
+        // Plain tiles fill any wall, so "no layout, even with" them is always the search's doing.
+        if said.contains("even with") or (can_be_laid and said.contains("plain mold")) {
+          expect says_it_gave_up(said)
+          doubts += 1
+        }
+      }
+    }
+
+    expect doubts >= 10
   })
 }
 
