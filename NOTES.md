@@ -41,6 +41,8 @@
 - Once the plain mold is added, I get the sheet that I'd get by naming it last. I'm told that it was
   added, between the summary and any warnings, even if the wall then doesn't use it. If I named it
   myself, there's nothing to add, and no layout means exit 1.
+- The search is said to have given up unless a try showed that my molds can't lay the wall. Plain
+  tiles fill any wall, so that's always said when there's no layout even with the plain mold.
 - A `--use` value has no spaces or capitals. A bad one is reported before the drawing is read. Even
   `blank`, given the usual way, is refused with `--use`.
 - A wall has enough edges if it shows every chosen type, or one for each allowed mold beyond the

@@ -47,8 +47,11 @@ No set is selected then, and your edge types are those on your molds, so don't g
   the molds' numbers may differ from your first sheet's.
 - If your molds complete no layout, the wall is laid again with the plain mold as well, and standard
   error says `added the plain mold`. If there's still no layout, it says so and exits with 1.
-- Either can happen just because the search gave up, most often on a wide wall, and for some molds on
-  one as small as 20 by 6. So before you make a plain mold, try more `--tries` or another `--seed`.
+- The search has a limit: a try gives up after 200 dead ends, and one more for every two tiles. So it
+  can miss a layout that exists, most often on a large wall. `--use stem,stem,blank,blank -c 101 -r 101`
+  finds none, though plain tiles would fill it. If that's why the plain mold is added or there's no
+  layout, the message says `gave up`, and more `--tries` or another `--seed` may help. If it doesn't
+  say so, your molds can't lay that wall by themselves.
 - `--molds` still applies, and is 8 by default. If the wall takes more molds than that, counting the
   plain one, it says how many and exits with 1. Raise `--molds` to get that wall.
 

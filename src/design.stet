@@ -1,6 +1,6 @@
 // Turns a brief into a finished wall and the quantities to cast.
 import random { Rng }
-import ./layout { is_laid_from }
+import ./layout { Setback, is_laid_from }
 import ./selection { Brief, Count }
 import ./tile { Tile }
 import ./wall { Grid, Wall }
@@ -54,14 +54,12 @@ fn from_first_workable(brief: Brief, sets: [List<Tile>], tries: Count, edit rng:
     asked == brief
       and allowed_tries == tries
       and sets.get(from_set.calls.size) == molds
-      and every from_set returned found {
-        if found is some(earlier) { not brief.has_enough_edges(earlier.wall) }
-      }
+      and every from_set returned earlier { not brief.has_enough_edges(earlier.wall) }
   }
 
   claim never uses layout.lay except [from_set]
   claim if result is none {
-    from_set.calls.size == sets.size and every from_set returned found { found is none }
+    from_set.calls.size == sets.size and from_set never returned _
   }
 
   // She never gets a wall with too few of her edges while there's a set left to try.
@@ -71,10 +69,8 @@ fn from_first_workable(brief: Brief, sets: [List<Tile>], tries: Count, edit rng:
 
   // It's one set's design, unchanged, and none that was passed over had more of her edges.
   claim if result is some(design) {
-    from_set returned some(design) and every from_set returned found {
-      if found is some(other) {
-        brief.missing_from(design.wall).size <= brief.missing_from(other.wall).size
-      }
+    from_set returned design and every from_set returned other {
+      brief.missing_from(design.wall).size <= brief.missing_from(other.wall).size
     }
   }
 
@@ -85,19 +81,17 @@ fn from_first_workable(brief: Brief, sets: [List<Tile>], tries: Count, edit rng:
   var best: Design? = none, fewest_missing = Int.max_value()
   for molds in sets {
     invariant match best {
-      some(kept) => from_set returned some(kept)
+      some(kept) => from_set returned kept
         and fewest_missing == brief.missing_from(kept.wall).size
         and not brief.has_enough_edges(kept.wall)
       none => fewest_missing == Int.max_value()
     }
 
-    invariant every from_set returned found {
-      if found is some(other) {
-        best is not none and fewest_missing <= brief.missing_from(other.wall).size
-      }
+    invariant every from_set returned other {
+      best is not none and fewest_missing <= brief.missing_from(other.wall).size
     }
 
-    design = from_set(brief, molds, tries, edit rng) else continue
+    design = from_set(brief, molds, tries, edit rng) catch _ { continue }
     if brief.has_enough_edges(design.wall) { return design }
     missing = brief.missing_from(design.wall).size
     if missing < fewest_missing {
@@ -123,33 +117,31 @@ pub proof fn own_molds_keep_the_rules(design: Design, brief: Brief, molds: [Tile
   claim keeps_the_rules(design, brief)
 }
 
-// The design from these molds, or none if they complete no layout.
-pub fn from_set(brief: Brief, molds: [Tile], tries: Count, edit rng: Rng) -> Design? {
+// The design from these molds. It fails if they complete no layout.
+pub fn from_set(brief: Brief, molds: [Tile], tries: Count, edit rng: Rng) -> Design {
   claim before completed_layouts(grid, offered, allowed_tries) {
     grid == brief.grid and offered == molds and allowed_tries == tries
   }
 
   claim completed_layouts.calls.size == 1
-  claim if result is none {
-    every layout.lay returned found { found is none }
-  }
+  claim fails == layout.lay never returned _
 
   // Every layout that the search completed is kept, and none has fewer repeats than the wall.
-  claim if result is some(design) {
-    every layout.lay returned found {
-      if found is some(completed) {
-        design.layouts.has(completed.wall) and design.wall.repeats() <= completed.wall.repeats()
-      }
+  claim if succeeds {
+    every layout.lay returned completed {
+      result.layouts.has(completed.wall) and result.wall.repeats() <= completed.wall.repeats()
     }
   }
 
   layouts = completed_layouts(brief.grid, molds, tries, edit rng)
-  wall = try least_repetitive(brief, layouts)
+  wall = least_repetitive(brief, layouts) else panic("a layout was completed")
   Design { wall, castings: castings_for(wall.tiles(), molds), layouts }
 }
 
 fn completed_layouts(grid: Grid, molds: [Tile], tries: Count, edit rng: Rng) -> List<Wall> {
-  claim every wall in result { is_laid_from(wall, grid, molds) }
+  claim if succeeds {
+    every wall in result { is_laid_from(wall, grid, molds) }
+  }
 
   // Each try is made with all of the molds, and each wall that's completed is kept.
   claim layout.lay.calls.size == tries
@@ -157,19 +149,26 @@ fn completed_layouts(grid: Grid, molds: [Tile], tries: Count, edit rng: Rng) -> 
     offered == molds and patience == layout.usual_patience(grid)
   }
 
-  claim every layout.lay returned found {
-    if found is some(completed) { result.has(completed.wall) }
+  claim fails == layout.lay never returned _
+  claim if succeeds {
+    result.size == layout.lay.calls.count(call => call.result is not none)
+      and every layout.lay returned completed { result.has(completed.wall) }
   }
 
-  claim result.size == layout.lay.calls.count(call => call.result is some(some(_)))
+  // The molds are only ruled out if a try showed that they can't lay the wall.
+  claim if fails Setback.impossible { layout.lay failed Setback.impossible }
 
-  var walls = List<Wall>()
+  var walls = List<Wall>(), setback = Setback.gave_up
   for _ in 0..tries {
-    if layout.lay(grid, molds, layout.usual_patience(grid), edit rng) is some(completed) {
-      walls.push(completed.wall)
+    completed = layout.lay(grid, molds, layout.usual_patience(grid), edit rng) catch e {
+      if e is :impossible { setback = e }
+      continue
     }
+
+    walls.push(completed.wall)
   }
 
+  if walls.is_empty() { fail setback }
   walls
 }
 

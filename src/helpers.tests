@@ -38,15 +38,12 @@ pub fn tiles_of(text: Str) -> List<Tile> {
   })
 }
 
-// A few molds of stems and stripes. The two bends let many such sets fill a wall, though often only
-// after a long search.
+// Three or four molds of stems and stripes, none of them plain. So few often take a long search.
 pub fn drawn_molds(seed: Int) -> List<Tile> {
-  var rng = random.new(seed), molds = tiles_of("ss.. dd..")
-  for mold in rng.sample(tile.possible_molds([:stem, :stripe])[1..], 4) {
-    tile.add_mold(edit molds, mold)
-  }
-
-  molds
+  var rng = random.new(seed)
+  pool = tile.possible_molds([:stem, :stripe]).filter(mold => mold != tile.plain)
+  count = rng.between(3, 4)
+  rng.sample(pool, count)
 }
 
 // Reads a shape such as "##. ###", with a word for each row and a dot for each opening.

@@ -11,6 +11,9 @@ pub data Layout {
   dead_ends: Int,  // the number of choices that had to be taken back
 }
 
+// Why there's no layout. If the search gave up, there may still be one.
+pub type Setback = impossible | gave_up
+
 // What's needed to return to a cell and try its next tile.
 data Step { cell: Size, mark: Size, option_count: Size, untried: List<Size> }
 
@@ -27,13 +30,12 @@ pub spec fn is_laid_from(wall: Wall, grid: Grid, molds: [Tile]) -> Bool {
   }
 }
 
-// Lays a wall with tiles from these molds. Returns none if that's impossible, or if it takes more
-// than `patience` dead ends.
-pub fn lay(grid: Grid, molds: [Tile], patience: Int, edit rng: Rng) -> Layout? {
-  claim if result is some(layout) { is_laid_from(layout.wall, grid, molds) }
+// Lays a wall with tiles from these molds. It gives up after more than `patience` dead ends.
+pub fn lay(grid: Grid, molds: [Tile], patience: Int, edit rng: Rng) -> Layout {
+  claim if succeeds { is_laid_from(result.wall, grid, molds) }
 
   tiles = tile.tiles_from(molds)
-  var choices = try Choices.start(grid, tiles)
+  var choices = Choices.start(grid, tiles) else fail Setback.impossible
   var wall = Wall(grid), seen = PatchCounts(), steps = List<Step>(), dead_ends = 0
   steps.reserve(grid.tile_count())
   while not wall.is_complete() {
@@ -61,14 +63,14 @@ pub fn lay(grid: Grid, molds: [Tile], patience: Int, edit rng: Rng) -> Layout? {
       }
     } else {
       // No tile works here, so the one before has to change. If there's none, all has been tried.
-      lifted = try wall.lift()
+      lifted = wall.lift() else fail Setback.impossible
       count_patch(edit seen, wall.patch_at(wall.cells.size, lifted), -1)
       _ = steps.pop()
       choices.undo_to(steps[steps.size - 1].mark)
     }
 
     dead_ends += 1
-    if dead_ends > patience { return none }
+    if dead_ends > patience { fail Setback.gave_up }
   }
 
   freedom = steps.map(step => F64(step.option_count).ln()).sum() / F64(steps.size)

@@ -20,15 +20,16 @@ fn can_fill(grid: Grid, tiles: [Tile], laid: List<Tile?>) -> Bool {
 // Checks a search with no limit against `can_fill`, and returns what it found.
 fn lay_and_compare(grid: Grid, molds: [Tile], seed: Int) -> Layout? {
   var rng = random.new(seed)
-  found = lay(grid, molds, Int.max_value(), edit rng)
-  expect (found is not none) == can_fill(grid, tile.tiles_from(molds), [])
-  if found is some(layout) {
-    expect is_sound(grid, layout.wall.cells)
-    expect layout.wall.tiles().all(laid => molds.any(mold => mold.turns().has(laid)))
-    expect layout.wall.repeats() == slow_repeats(layout.wall)
+  is_possible = can_fill(grid, tile.tiles_from(molds), [])
+  layout = lay(grid, molds, Int.max_value(), edit rng) catch setback {
+    expect setback is :impossible and not is_possible
+    return none
   }
 
-  found
+  expect is_possible and is_sound(grid, layout.wall.cells)
+  expect layout.wall.tiles().all(laid => molds.any(mold => mold.turns().has(laid)))
+  expect layout.wall.repeats() == slow_repeats(layout.wall)
+  layout
 }
 
 test "a layout is found just when there is one" (
@@ -77,7 +78,7 @@ test "backtracking shows that dominoes can't fill an odd wall" {
 test "a hopeless search gives up" {
   var rng = random.new(1)
   grid = Grid { columns: 31, rows: 31 }
-  expect lay(grid, tiles_of("s..."), usual_patience(grid), edit rng) is none
+  expect lay(grid, tiles_of("s..."), usual_patience(grid), edit rng) fails :gave_up
 }
 
 test "no molds make no wall" {
@@ -88,5 +89,5 @@ test "patches that are already on the wall are avoided" {
   // There are 4,096 patches of stems, so 361 drawn at random would have some 15 repeats or more.
   var rng = random.new(each(0..5))
   found = lay(Grid { columns: 20, rows: 20 }, tile.possible_molds([:stem]), 0, edit rng)
-  expect (found else panic("every tile is there")).wall.repeats() <= 2
+  expect found.wall.repeats() <= 2
 }

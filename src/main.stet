@@ -8,8 +8,6 @@ import ./shelf
 import ./tile { Edge, Tile }
 import ./wall { Grid, Span }
 
-const plain_notice = "tiles: added the plain mold, since yours completed no layout"
-
 // Designs a few edge-matched tiles, lays a wall with them, and writes an SVG of both.
 // For a wall with openings, draw it in a text file and pass that to --shape. Write one line for
 // each row, top first and all of one length, with # for a tile and . for an opening.
@@ -112,7 +110,9 @@ fn main() -> u8 {
 
   // If the plain mold was added, she's told.
   claim after shelf.lay returned outcome {
-    if result == 0 and outcome.added_plain { io.print_error(plain_notice) called }
+    if result == 0 and outcome.added_plain is some(addition) {
+      io.print_error(addition.notice()) called
+    }
   }
 
   // The sheet is drawn from that design, unchanged.
@@ -162,7 +162,7 @@ fn main() -> u8 {
   }
 
   shelf.Outcome { made, added_plain } = if own_molds.is_empty() {
-    shelf.Outcome { made: design.create(brief, options.tries, options.seed), added_plain: false }
+    shelf.Outcome { made: design.create(brief, options.tries, options.seed), added_plain: none }
   } else {
     shelf.lay(brief, own_molds, options.tries, options.seed) catch e {
       return io.report(1, "tiles: {e}")
@@ -174,7 +174,7 @@ fn main() -> u8 {
   }
 
   io.print_error(sheet.summary(made))
-  if added_plain { io.print_error(plain_notice) }
+  if added_plain is some(addition) { io.print_error(addition.notice()) }
   for edge in brief.missing_from(made.wall) {
     io.print_error("tiles: the wall has no {edge.name}. More molds or a larger wall may make room.")
   }

@@ -154,7 +154,9 @@ fn add_any(edit molds: List<Tile>, pool: [Tile], edit rng: Rng) {
 // if it beats `to_beat` and then fills that too, since a ragged shape's is too large to lay often.
 fn trial(brief: Brief, molds: [Tile], samples: Samples, to_beat: F64, edit rng: Rng) -> F64 {
   part = samples.part
-  laid = layout.lay(part, molds, layout.usual_patience(part), edit rng) else return -F64.infinity()
+  laid = layout.lay(part, molds, layout.usual_patience(part), edit rng) catch _ {
+    return -F64.infinity()
+  }
 
   tiles = F64(part.tile_count())
   score = appeal(brief, laid.wall)
@@ -163,9 +165,12 @@ fn trial(brief: Brief, molds: [Tile], samples: Samples, to_beat: F64, edit rng: 
     - F64(laid.dead_ends) / tiles
 
   whole = samples.miniature else return score
-  passes =
-    score > to_beat and layout.lay(whole, molds, layout.usual_patience(whole), edit rng) is not none
-  if passes { score } else { -F64.infinity() }
+  if not (score > to_beat) { return -F64.infinity() }
+  _ = layout.lay(whole, molds, layout.usual_patience(whole), edit rng) catch _ {
+    return -F64.infinity()
+  }
+
+  score
 }
 
 // How well a wall answers the brief, repeats aside. Higher is better, and the weights were set by

@@ -17,7 +17,7 @@ test "the first set fills the wall and shows each chosen edge" {
   brief = Brief { ..square, grid: Grid { columns: 7, rows: 5 } }
   var rng = random.new(1)
   molds = shortlist(brief, edit rng)[0]
-  laid = layout.lay(brief.grid, molds, 10_000, edit rng) else panic("its sample was this wall")
+  laid = layout.lay(brief.grid, molds, 10_000, edit rng)
   expect brief.missing_from(laid.wall).is_empty()
 }
 
@@ -28,7 +28,7 @@ test "the first set suits a lone tile or a strip that's far from where it was sc
   brief = Brief { ..square, grid, mold_limit: each(4, 8) }
   var rng = random.new(1)
   molds = shortlist(brief, edit rng)[0]
-  laid = layout.lay(grid, molds, 10_000, edit rng) else panic("it filled the miniature")
+  laid = layout.lay(grid, molds, 10_000, edit rng)
   expect brief.missing_from(laid.wall).is_empty()
 }
 
@@ -36,7 +36,7 @@ test "the reserve lays a wide wall without a dead end, and shows an edge for eac
   grid = each(Grid { columns: 61, rows: 7 }, Grid { columns: 1, rows: 99 })
   brief = Brief { grid, edges: Edge.all, mold_limit: each(2, 3, 4, 5, Int.max_value()) }
   var rng = random.new(1)
-  laid = layout.lay(grid, reserve(brief), 0, edit rng) else panic("a plain tile fills any gap")
+  laid = layout.lay(grid, reserve(brief), 0, edit rng)
   expect brief.missing_from(laid.wall).size == max(5 - brief.mold_limit, 0)
 }
 

@@ -1,10 +1,21 @@
 // Lays a wall from molds that she already has, in place of selecting a set.
 import random
 import ./design { Design }
+import ./layout { Setback }
 import ./selection { Brief, Count }
 import ./tile { Edge, Tile }
 
-pub data Outcome { made: Design, added_plain: Bool }
+const advice: LogLine = "The search gave up, so try more --tries or another --seed."
+
+pub data Outcome { made: Design, added_plain: Addition? }
+
+// The plain mold was added, because hers met with this by themselves.
+pub data Addition { cause: Setback }
+
+pub fn Addition.notice(self) -> Text {
+  added = "tiles: added the plain mold, since yours completed no layout"
+  if @cause is :gave_up { "{added}. {advice}" } else { added }
+}
 
 pub data BadName { name: Text }
 
@@ -13,7 +24,8 @@ pub type Refusal = no_layout | too_many(needed: Int, allowed: Int)
 pub Refusal is Shown {
   fn text(self) -> LogLine {
     match self {
-      :no_layout => "your molds completed no layout, even with the plain mold"
+      // Plain tiles fill any wall, so this can only be the search's doing.
+      :no_layout => "your molds completed no layout, even with the plain mold. {advice}"
       :too_many(needed, allowed) => "the wall takes {needed} molds, but --molds allows {allowed}"
     }
   }
@@ -64,7 +76,7 @@ pub fn lay(brief: Brief, molds: [Tile], tries: Count, seed: Int) -> Outcome {
   // She never has to make a mold that she isn't told about, or to look for one of hers turned.
   claim if succeeds {
     every casting in result.made.castings {
-      molds.has(casting.mold) or (result.added_plain and casting.mold == tile.plain)
+      molds.has(casting.mold) or (result.added_plain is not none and casting.mold == tile.plain)
     }
   }
 
@@ -74,44 +86,42 @@ pub fn lay(brief: Brief, molds: [Tile], tries: Count, seed: Int) -> Outcome {
     asked == brief
       and allowed_tries == tries
       and offered == (if design.from_set.calls.size == 0 { molds } else { molds + [tile.plain] })
-      and every design.from_set returned found { found is none }
+      and design.from_set never returned _
   }
 
   claim if succeeds {
-    design.from_set returned some(result.made)
-      and design.from_set.calls.size == if result.added_plain { 2 } else { 1 }
+    design.from_set returned result.made
+      and design.from_set.calls.size == if result.added_plain is none { 1 } else { 2 }
   }
 
   // She's refused only if there's no layout even with the plain mold, or the wall is over her
   // limit.
   claim if fails {
     design.from_set(molds: molds) called
-      and (molds.has(tile.plain)
-        or design.from_set.calls.size == 2
-        or design.from_set returned some(_))
-      and every design.from_set returned found {
-        if found is some(made) { made.castings.size > brief.mold_limit }
-      }
+      and (molds.has(tile.plain) or design.from_set.calls.size == 2 or design.from_set returned _)
+      and every design.from_set returned made { made.castings.size > brief.mold_limit }
   }
 
-  var found = from_seed(brief, molds, tries, seed)
-  added_plain = found is none and not molds.has(tile.plain)
-  if added_plain { found = from_seed(brief, molds + [tile.plain], tries, seed) }
-  made = found else fail Refusal.no_layout
+  var added_plain: Addition? = none
+  made = from_seed(brief, molds, tries, seed) catch cause {
+    if molds.has(tile.plain) { fail Refusal.no_layout }
+    added_plain = Addition { cause }
+    from_seed(brief, molds + [tile.plain], tries, seed) catch _ { fail Refusal.no_layout }
+  }
 
   // Only the molds that the wall uses count against her limit.
   if made.castings.size > brief.mold_limit {
     fail Refusal.too_many(made.castings.size, brief.mold_limit)
   }
 
-  spec offered = if added_plain { molds + [tile.plain] } else { molds }
+  spec offered = if added_plain is none { molds } else { molds + [tile.plain] }
   proof design.own_molds_keep_the_rules(made, brief, offered)
   Outcome { made, added_plain }
 }
 
 // Each laying starts from the seed, so adding the plain mold gives the same wall as naming it.
-fn from_seed(brief: Brief, molds: [Tile], tries: Count, seed: Int) -> Design? {
-  claim if result is some(made) { design.is_made_from(made, brief.grid, molds) }
+fn from_seed(brief: Brief, molds: [Tile], tries: Count, seed: Int) -> Design {
+  claim if succeeds { design.is_made_from(result, brief.grid, molds) }
 
   var rng = random.new(seed)
   design.from_set(brief, molds, tries, edit rng)

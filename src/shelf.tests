@@ -49,7 +49,7 @@ test "the kitchen's molds lay the bathroom" {
   bathroom = brief_for(Grid { columns: 20, rows: 6 }, molds)
   Outcome { made, added_plain } = lay(bathroom, molds, 24, seed)
   expect_rules(bathroom, made)
-  expect not added_plain and made.castings.all(casting => molds.has(casting.mold))
+  expect added_plain is none and made.castings.all(casting => molds.has(casting.mold))
 }
 
 test "a wall that takes more molds than she allows is refused, but unused ones don't count" {
@@ -63,8 +63,9 @@ test "adding the plain mold gives the same wall as naming it" {
   molds = tiles_of("s...")  // It takes a search to rule these out, and that uses random numbers.
   brief = brief_for(Grid { columns: 5, rows: 3 }, molds)
   named = lay(brief, tiles_of("s... ...."), 24, 1)
-  expect not named.added_plain
-  expect lay(brief, molds, 24, 1) == Outcome { made: named.made, added_plain: true }
+  expect named.added_plain is none
+  expect lay(brief, molds, 24, 1)
+    == Outcome { made: named.made, added_plain: Addition { cause: :impossible } }
 }
 
 type Short = Int where 1 <= it <= 5
@@ -84,6 +85,6 @@ test "any molds on any small shape give a wall of just those, or the plain one a
   Outcome { made, added_plain } = lay(brief, molds, 24, seed)
   expect_rules(brief, made)
   for casting in made.castings {
-    expect molds.has(casting.mold) or (added_plain and casting.mold == tile.plain)
+    expect molds.has(casting.mold) or (added_plain is not none and casting.mold == tile.plain)
   }
 }
