@@ -305,6 +305,19 @@ test "she's never left to think that her molds can't lay a wall that they can" w
   })
 }
 
+test "molds that lay a wall upright lay it on its side" with scenarios {
+  with_tool(() => {
+    eight = use_options(tiles_of("oo.. oodd odo. roro rrss rrdd rdod ss.."))
+    expect report_for("{eight} -c 60 -r 25").starts_with("60 by 25 tiles from 8 molds.")
+
+    said = report_for("{use_options(tiles_of("dd.. dsd. ddss dsds"))} -c 40 -r 5")
+    expect said.starts_with("40 by 5 tiles from 4 molds.") and not said.contains("plain")
+
+    expect report_for("{use_options(tiles_of("..sd .dds"))} -c 20 -r 6")
+      .contains("added the plain mold")
+  })
+}
+
 test "--help explains --use" with scenarios {
   with_tool(() => {
     help = run_command("--help").stdout
