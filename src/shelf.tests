@@ -1,5 +1,5 @@
 import ./design { Casting }
-import ./helpers { expect_rules, grid_of, tiles_of }
+import ./helpers { drawn_molds, expect_rules, grid_of, tiles_of }
 import ./wall { Grid }
 
 test "a mold that's given again, even turned, counts once, the way up that it came first" {
@@ -87,4 +87,24 @@ test "any molds on any small shape give a wall of just those, or the plain one a
   for casting in made.castings {
     expect molds.has(casting.mold) or (added_plain is not none and casting.mold == tile.plain)
   }
+}
+
+// How laying a wall ends, apart from the wall itself, which has to keep the rules.
+fn verdict(grid: Grid, molds: [Tile], tries: Count, seed: Int) -> Text {
+  brief = brief_for(grid, molds)
+  Outcome { made, added_plain } = lay(brief, molds, tries, seed) catch e { return "{e}" }
+  expect_rules(brief, made)
+  if added_plain is some(addition) { addition.notice() } else { "laid" }
+}
+
+test "swapping columns and rows never decides if there's a layout, or the plain mold" {
+  set_time_limit(120s)
+  seed = each(0..150)
+  var rng = random.new(seed)
+  long = rng.between(10, 40)
+  low = rng.between(2, 10)
+  tries = rng.between(1, 3)
+  molds = drawn_molds(seed)
+  expect verdict(Grid { columns: long, rows: low }, molds, tries, seed)
+    == verdict(Grid { columns: low, rows: long }, molds, tries, seed)
 }
