@@ -36,8 +36,9 @@
 - If layouts tie on repeats, the one that shows the chosen edges most evenly and fully, with the
   fewest loose ends and small rings, is chosen.
 - The same options and drawing always give the same sheet.
-- With `--use`, no set is selected and none gives way. The plain mold is added only if none of the
-  tries completes a layout, and never because the wall is short of edges or takes too many molds.
+- With `--use`, no set is selected and none gives way. The wall is laid on its side only if every
+  upright try gives up, and then gets as many tries again. The plain mold is added only if none of
+  those completes a layout, and never because the wall is short of edges or takes too many molds.
 - Once the plain mold is added, I get the sheet that I'd get by naming it last. I'm told that it was
   added, between the summary and any warnings, even if the wall then doesn't use it. If I named it
   myself, there's nothing to add, and no layout means exit 1.

@@ -45,6 +45,8 @@ No set is selected then, and your edge types are those on your molds, so don't g
 - A mold that's given twice, even turned, counts once, and is pictured the way up that you first gave
   it. Its mirror image may be another mold. One that the wall doesn't use is left off the sheet, so
   the molds' numbers may differ from your first sheet's.
+- If the search gives up on the wall as it stands, it's laid on its side and turned back. So swapping
+  `--columns` and `--rows` never decides whether there's a layout, or whether the plain mold is added.
 - If your molds complete no layout, the wall is laid again with the plain mold as well, and standard
   error says `added the plain mold`. If there's still no layout, it says so and exits with 1.
 - The search has a limit: a try gives up after 200 dead ends, and one more for every two tiles. So it

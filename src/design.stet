@@ -1,6 +1,6 @@
 // Turns a brief into a finished wall and the quantities to cast.
 import random { Rng }
-import ./layout { Setback, is_laid_from }
+import ./layout { Setback, Stance, is_laid_from }
 import ./selection { Brief, Count }
 import ./tile { Tile }
 import ./wall { Grid, Wall }
@@ -50,7 +50,7 @@ pub fn create(brief: Brief, tries: Count, seed: Int) -> Design {
 // has, it's the first of those that lack the fewest.
 fn from_first_workable(brief: Brief, sets: [List<Tile>], tries: Count, edit rng: Rng) -> Design? {
   // The sets are tried in order, each in full, and only while no wall has enough edges.
-  claim before from_set(asked, molds, allowed_tries) {
+  claim before from_set(asked, _, molds, allowed_tries) {
     asked == brief
       and allowed_tries == tries
       and sets.get(from_set.calls.size) == molds
@@ -91,7 +91,7 @@ fn from_first_workable(brief: Brief, sets: [List<Tile>], tries: Count, edit rng:
       best is not none and fewest_missing <= brief.missing_from(other.wall).size
     }
 
-    design = from_set(brief, molds, tries, edit rng) catch _ { continue }
+    design = from_set(brief, :upright, molds, tries, edit rng) catch _ { continue }
     if brief.has_enough_edges(design.wall) { return design }
     missing = brief.missing_from(design.wall).size
     if missing < fewest_missing {
@@ -118,54 +118,64 @@ pub proof fn own_molds_keep_the_rules(design: Design, brief: Brief, molds: [Tile
 }
 
 // The design from these molds. It fails if they complete no layout.
-pub fn from_set(brief: Brief, molds: [Tile], tries: Count, edit rng: Rng) -> Design {
-  claim before completed_layouts(grid, offered, allowed_tries) {
-    grid == brief.grid and offered == molds and allowed_tries == tries
+pub fn from_set(
+  brief: Brief,
+  stance: Stance,
+  molds: [Tile],
+  tries: Count,
+  edit rng: Rng,
+) -> Design {
+  claim before completed_layouts(grid, stood, offered, allowed_tries) {
+    grid == brief.grid and stood == stance and offered == molds and allowed_tries == tries
   }
 
   claim completed_layouts.calls.size == 1
-  claim fails == layout.lay never returned _
+  claim fails == layout.attempt never returned _
 
   // Every layout that the search completed is kept, and none has fewer repeats than the wall.
   claim if succeeds {
-    every layout.lay returned completed {
-      result.layouts.has(completed.wall) and result.wall.repeats() <= completed.wall.repeats()
+    every layout.attempt returned completed {
+      result.layouts.has(completed) and result.wall.repeats() <= completed.repeats()
     }
   }
 
-  layouts = completed_layouts(brief.grid, molds, tries, edit rng)
+  layouts = completed_layouts(brief.grid, stance, molds, tries, edit rng)
   wall = least_repetitive(brief, layouts) else panic("a layout was completed")
   Design { wall, castings: castings_for(wall.tiles(), molds), layouts }
 }
 
-fn completed_layouts(grid: Grid, molds: [Tile], tries: Count, edit rng: Rng) -> List<Wall> {
+fn completed_layouts(
+  grid: Grid,
+  stance: Stance,
+  molds: [Tile],
+  tries: Count,
+  edit rng: Rng,
+) -> List<Wall> {
   claim if succeeds {
     every wall in result { is_laid_from(wall, grid, molds) }
   }
 
   // Each try is made with all of the molds, and each wall that's completed is kept.
-  claim layout.lay.calls.size == tries
-  claim before layout.lay(_, offered, patience) {
-    offered == molds and patience == layout.usual_patience(grid)
-  }
+  claim layout.attempt.calls.size == tries
+  claim before layout.attempt(_, stood, offered) { stood == stance and offered == molds }
 
-  claim fails == layout.lay never returned _
+  claim fails == layout.attempt never returned _
   claim if succeeds {
-    result.size == layout.lay.calls.count(call => call.result is not none)
-      and every layout.lay returned completed { result.has(completed.wall) }
+    result.size == layout.attempt.calls.count(call => call.result is not none)
+      and every layout.attempt returned completed { result.has(completed) }
   }
 
   // The molds are only ruled out if a try showed that they can't lay the wall.
-  claim if fails Setback.impossible { layout.lay failed Setback.impossible }
+  claim if fails Setback.impossible { layout.attempt failed Setback.impossible }
 
   var walls = List<Wall>(), setback = Setback.gave_up
   for _ in 0..tries {
-    completed = layout.lay(grid, molds, layout.usual_patience(grid), edit rng) catch e {
+    completed = layout.attempt(grid, stance, molds, edit rng) catch e {
       if e is :impossible { setback = e }
       continue
     }
 
-    walls.push(completed.wall)
+    walls.push(completed)
   }
 
   if walls.is_empty() { fail setback }

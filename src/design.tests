@@ -30,6 +30,21 @@ test "any shape gets a design that keeps the rules" (
   expect_rules(brief, create(brief, 4, seed))
 }
 
+test "any shape that's laid on its side keeps the rules" (
+  columns: Short,
+  rows: Short,
+  openings: [Bool; 25],
+  seed: Int,
+) {
+  grid = Grid.cut(columns, rows, cell => openings[cell])
+  brief = Brief { grid, edges: [:stem, :stripe], mold_limit: 8 }
+  var rng = random.new(seed)
+
+  // Three of these have a mirror image that's another mold.
+  molds = tiles_of(".... s... d... sd.. ssd. sdd.")
+  expect_rules(brief, from_set(brief, :on_its_side, molds, 4, edit rng))
+}
+
 test "the kitchen shows both edges, with at most 5 repeats" {
   set_time_limit(120s)
   brief = Brief { grid: grid_of(kitchen), edges: [:stem, :stripe], mold_limit: 8 }

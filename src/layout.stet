@@ -14,6 +14,10 @@ pub data Layout {
 // Why there's no layout. If the search gave up, there may still be one.
 pub type Setback = impossible | gave_up
 
+// How a wall stands while it's laid. A bad choice may only show a row later, and the longer the
+// row, the more dead ends it takes to get back to it.
+pub type Stance = upright | on_its_side
+
 // What's needed to return to a cell and try its next tile.
 data Step { cell: Size, mark: Size, option_count: Size, untried: List<Size> }
 
@@ -27,6 +31,18 @@ pub fn usual_patience(grid: Grid) -> Int { 200 + grid.tile_count() / 2 }
 pub spec fn is_laid_from(wall: Wall, grid: Grid, molds: [Tile]) -> Bool {
   wall.grid == grid and wall.is_complete() and every laid in wall.tiles() {
     any mold in molds { mold.casts(laid) }
+  }
+}
+
+// One try at a wall, with the usual patience. It comes back upright, however it was laid.
+pub fn attempt(grid: Grid, stance: Stance, molds: [Tile], edit rng: Rng) -> Wall {
+  claim if succeeds { is_laid_from(result, grid, molds) }
+  claim before lay(_, offered, patience) { offered == molds and patience == usual_patience(grid) }
+  claim lay.calls.size == 1 and fails == lay never returned _
+
+  match stance {
+    :upright => lay(grid, molds, usual_patience(grid), edit rng).wall
+    :on_its_side => lay(grid.turned(), molds, usual_patience(grid), edit rng).wall.turned_back(grid)
   }
 }
 

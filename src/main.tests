@@ -255,7 +255,7 @@ test "it's an error if there's no layout even with the plain mold" with scenario
   with_tool(() => {
     for plain in ["", "--use blank,blank,blank,blank"] {
       expect_failure(
-        "--use blank,blank,stem,stripe --use stem,blank,stripe,stripe {plain} -c 41 -r 11",
+        "--use blank,blank,stem,stripe --use stem,blank,stripe,stripe {plain} -c 41 -r 31",
         CommandResult {
           exit_code: 1,
           stderr: "tiles: your molds completed no layout, even with the plain mold. "
@@ -289,7 +289,7 @@ test "she's never left to think that her molds can't lay a wall that they can" w
   with_tool(() => {
     var doubts = 0
     for draw in 0..30 {
-      options = "{use_options(drawn_molds(draw))} -c 30 -r {9 + draw % 4} -t 1 -o wall.svg"
+      options = "{use_options(drawn_molds(draw))} -c 41 -r {31 + draw % 4} -t 1 -o wall.svg"
       reports = [1, 2, 3, 4].map(seed => run_command("{options} -s {seed}").stderr)
       can_be_laid = reports.any(said => not said.contains("plain mold"))
       for said in reports {

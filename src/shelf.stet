@@ -82,24 +82,24 @@ pub fn lay(brief: Brief, molds: [Tile], tries: Count, seed: Int) -> Outcome {
 
   // Her molds are tried in full by themselves, and with the plain mold only if that came to
   // nothing.
-  claim before design.from_set(asked, offered, allowed_tries) {
+  claim before from_seed(asked, offered, allowed_tries) {
     asked == brief
       and allowed_tries == tries
-      and offered == (if design.from_set.calls.size == 0 { molds } else { molds + [tile.plain] })
-      and design.from_set never returned _
+      and offered == (if from_seed.calls.size == 0 { molds } else { molds + [tile.plain] })
+      and from_seed never returned _
   }
 
   claim if succeeds {
-    design.from_set returned result.made
-      and design.from_set.calls.size == if result.added_plain is none { 1 } else { 2 }
+    from_seed returned result.made
+      and from_seed.calls.size == if result.added_plain is none { 1 } else { 2 }
   }
 
   // She's refused only if there's no layout even with the plain mold, or the wall is over her
   // limit.
   claim if fails {
-    design.from_set(molds: molds) called
-      and (molds.has(tile.plain) or design.from_set.calls.size == 2 or design.from_set returned _)
-      and every design.from_set returned made { made.castings.size > brief.mold_limit }
+    from_seed(molds: molds) called
+      and (molds.has(tile.plain) or from_seed.calls.size == 2 or from_seed returned _)
+      and every from_seed returned made { made.castings.size > brief.mold_limit }
   }
 
   var added_plain: Addition? = none
@@ -119,10 +119,30 @@ pub fn lay(brief: Brief, molds: [Tile], tries: Count, seed: Int) -> Outcome {
   Outcome { made, added_plain }
 }
 
-// Each laying starts from the seed, so adding the plain mold gives the same wall as naming it.
+// Lays the wall upright, or if the search gives up on that, on its side. Each laying starts from
+// the seed. So adding the plain mold gives the same wall as naming it, and a wall with its columns
+// and rows swapped gets the same two searches.
 fn from_seed(brief: Brief, molds: [Tile], tries: Count, seed: Int) -> Design {
   claim if succeeds { design.is_made_from(result, brief.grid, molds) }
+  claim before design.from_set(asked, stance, offered, allowed_tries) {
+    asked == brief
+      and offered == molds
+      and allowed_tries == tries
+      and (stance == :upright or design.from_set(stance: :upright) failed Setback.gave_up)
+  }
+
+  claim if succeeds { design.from_set returned result } else { design.from_set never returned _ }
+  claim if fails Setback.impossible { design.from_set failed Setback.impossible }
+  claim if fails Setback.gave_up {
+    design.from_set(stance: :upright) called
+      and (design.from_set(stance: :on_its_side) called or brief.grid.turned() == brief.grid)
+  }
 
   var rng = random.new(seed)
-  design.from_set(brief, molds, tries, edit rng)
+  design.from_set(brief, :upright, molds, tries, edit rng) catch :gave_up {
+    // A square would only get the same search again.
+    if brief.grid.turned() == brief.grid { fail Setback.gave_up }
+    rng = random.new(seed)
+    design.from_set(brief, :on_its_side, molds, tries, edit rng)
+  }
 }

@@ -22,6 +22,15 @@ pub fn Grid.has_openings(self) -> Bool { @openings.has(true) }
 
 pub fn Grid.is_opening(self, cell: Size) -> Bool { cell < @openings.size and @openings[cell] }
 
+// The shape after a quarter turn clockwise.
+pub fn Grid.turned(self) -> Grid {
+  Grid.cut(
+    @rows,
+    @columns,
+    cell => @is_opening((@rows - 1 - cell % @rows) * @columns + cell / @rows),
+  )
+}
+
 // The cell on that side of this one, or none at an opening or the outside of the wall.
 pub fn Grid.neighbor(self, cell: Size, side: Side) -> Size? {
   beside: Size = match side {
@@ -92,6 +101,23 @@ pub fn Wall.tiles(self) -> List<Tile> {
 }
 
 pub fn Wall.at(self, column: Size, row: Size) -> Tile? { @cells[row * @grid.columns + column] }
+
+// This wall, which was laid on `grid.turned()`, after it's turned back with all of its tiles.
+pub fn Wall.turned_back(self, grid: Grid) -> Wall {
+  claim result.grid == grid and result.is_complete()
+  claim every laid in result.tiles() { @cells.has(laid.turned()) }
+
+  var wall = Wall(grid)
+  while not wall.is_complete() {
+    cell = wall.cells.size
+    content =
+      @at(grid.rows - 1 - cell / grid.columns, cell % grid.columns).map(laid => laid.turns()[3])
+    if not wall.accepts(content) { panic("tiles that are turned together still fit") }
+    wall.lay(content)
+  }
+
+  wall
+}
 
 // The edge that a neighbor meets on this side of a place. It's blank if there's no tile there.
 spec fn Wall.edge_at(self, column: Int, row: Int, side: Side) -> Edge {

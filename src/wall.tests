@@ -57,6 +57,13 @@ test "lifting a tile goes back past the openings after it" {
   expect started.lift() is none
 }
 
+test "a wall that's laid on its side is turned back with its tiles, and isn't mirrored" {
+  grid = grid_of("### #..")
+  expect grid.turned() == grid_of("## .# .#")
+  expect wall_of(grid.turned(), ".d.. ..sd  - s.o.  - o...").turned_back(grid)
+    == wall_of(grid, ".sd. .o.s ...o  d... - -")
+}
+
 test "a square with an opening isn't a patch, and separate pieces share one count" {
   door = wall_of(grid_of("##.## ##.##"), ".... .... - .... .... ".repeat(2))
   expect door.patches().size == 2
