@@ -245,8 +245,25 @@ test "the plain mold is added if it's needed, and she's told after the summary" 
 
     expect_failure("--use stem,stem,blank,blank --shape shape.txt --molds 1", CommandResult {
       exit_code: 1,
-      stderr: "tiles: the wall takes 2 molds, but --molds allows 1\n",
+      stderr: "tiles: the wall takes 2 molds, but --molds allows 1, counting the plain mold\n",
     })
+  })
+}
+
+test "one of her molds makes room for the plain one, and she's told which" with scenarios {
+  with_tool(() => {
+    row = "####################\n"
+    bathroom = row.repeat(4) + "#####.##############\n" + row
+    seven = use_options(tiles_of("ss.. sss. sds. dsds dd.. ddss ddd."))
+    said = report_on(bathroom, "{seven} --use stripe,stripe,stripe,stripe").lines()
+    expect said[0].contains("from 8 molds. Repeated two-by-two patches: 0 of")
+    expect said[1..] == [
+      "tiles: added the plain mold, since yours completed no layout",
+      "tiles: left out stripe,stripe,stripe,stripe, to keep within --molds",
+    ]
+
+    expect read_file("wall.svg")
+      == run_command("{seven} --use blank,blank,blank,blank --shape shape.txt").stdout
   })
 }
 
