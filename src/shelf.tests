@@ -1,5 +1,6 @@
 import ./design { Casting }
-import ./helpers { drawn_molds, expect_rules, grid_of, tiles_of }
+import ./helpers { drawn_molds, expect_rules, grid_of, slow_repeats, tiles_of }
+import ./tile { Side }
 import ./wall { Grid }
 
 test "a mold that's given again, even turned, counts once, the way up that it came first" {
@@ -87,6 +88,51 @@ test "any molds on any small shape give a wall of just those, or the plain one a
   for casting in made.castings {
     expect molds.has(casting.mold) or (added_plain is not none and casting.mold == tile.plain)
   }
+}
+
+// The wall that she'd pick if she named all but one of her molds and then the plain one, in each
+// way.
+fn best_by_hand(brief: Brief, molds: [Tile], seed: Int) -> Design? {
+  var walls = List<Design>()
+  for left_out in reverse molds {
+    named = molds.filter(mold => mold != left_out) + [tile.plain]
+    made = lay(brief_for(brief.grid, named, brief.mold_limit), named, 6, seed).made catch _ {
+      continue
+    }
+
+    if made.wall.tiles().any(laid => laid != tile.plain) { walls.push(made) }
+  }
+
+  walls
+    .sorted_by(made => {
+      shown = Set.of(made.wall.tiles().flat_map(laid => Side.all.map(side => laid.edge(side))))
+      (brief.edges.count(edge => not shown.has(edge)), slow_repeats(made.wall))
+    })
+    .first()
+}
+
+test "if the plain mold is one too many, she gets the best wall that she could find by hand" {
+  set_time_limit(120s)
+  grid = grid_of(each("####.# ####.. ####.. ####..", "#####.# #####.. #####..", "##.#"))
+  var laid = 0, refused = 0
+  for seed in 0..80 {
+    // The lone tile needs the plain mold, and she's allowed one mold fewer than the wall then
+    // takes.
+    var molds = drawn_molds(seed)
+    tile.add_mold(edit molds, tiles_of("o... s... oo..")[seed % 3])
+    needed = lay(brief_for(grid, molds), molds, 6, seed).made.castings.size catch _ { continue }
+    brief = brief_for(grid, molds, Count.of(needed - 1) else continue)
+    if best_by_hand(brief, molds, seed) is some(best) {
+      expect lay(brief, molds, 6, seed).made == best
+      expect_rules(brief, best)
+      laid += 1
+    } else {
+      expect lay(brief, molds, 6, seed) fails _
+      refused += 1
+    }
+  }
+
+  expect refused > 0 and (laid >= 10 or grid.rows == 1)
 }
 
 // How laying a wall ends, apart from the wall itself, which has to keep the rules.
