@@ -1,10 +1,9 @@
 # Notes
 
 ## Open questions
-- Should `--molds` limit the molds that I already have? The ticket for `--use` doesn't say, so rule 3
-  stands. If the chosen wall takes more molds than `--molds` allows (8 by default), counting an added
-  plain one, it's refused with 1, and the message gives the number to allow. Molds that the wall
-  doesn't use aren't counted.
+- Should a mold be left out if the wall would be over `--molds` even without counting the added plain
+  one? The ticket speaks of the plain mold taking it over. For now it's tried whenever that wall has
+  a plain tile, since going without one mold can leave others unused too.
 
 ## Rules that must always hold
 1. Where two tiles touch, their edges are of the same type. Meeting at a corner isn't touching.
@@ -39,9 +38,12 @@
 - With `--use`, no set is selected and none gives way. The wall is laid on its side only if every
   upright try gives up, and then gets as many tries again. The plain mold is added only if none of
   those completes a layout, and never because the wall is short of edges or takes too many molds.
-- Once the plain mold is added, I get the sheet that I'd get by naming it last. I'm told that it was
-  added, between the summary and any warnings, even if the wall then doesn't use it. If I named it
-  myself, there's nothing to add, and no layout means exit 1.
+- Molds that the wall doesn't use don't count against `--molds`. That includes an added plain one, so
+  a wall that's over the limit without using it is refused, and none of mine is left out.
+- Once the plain mold is added, I get the sheet that I'd get by naming it last, and not naming any
+  mold that was left out. An edge that goes with that mold is warned of as missing. I'm told that the
+  plain mold was added, between the summary and any warnings, even if the wall then doesn't use it. If
+  I named it myself, nothing is added or left out, and no layout means exit 1.
 - The search is said to have given up unless a try showed that my molds can't lay the wall. Plain
   tiles fill any wall, so that's always said when there's no layout even with the plain mold.
 - A `--use` value has no spaces or capitals. A bad one is reported before the drawing is read. Even

@@ -54,8 +54,13 @@ No set is selected then, and your edge types are those on your molds, so don't g
   finds none, though plain tiles would fill it. If that's why the plain mold is added or there's no
   layout, the message says `gave up`, and more `--tries` or another `--seed` may help. If it doesn't
   say so, your molds can't lay that wall by themselves.
-- `--molds` still applies, and is 8 by default. If the wall takes more molds than that, counting the
-  plain one, it says how many and exits with 1. Raise `--molds` to get that wall.
+- `--molds` still applies, and is 8 by default. If the added plain mold takes the wall over that, each
+  of yours is left out in turn, as if you'd named the rest and then the plain mold. Of those walls that
+  are within the limit and aren't all plain, you get the one that lacks the fewest of your edges, and
+  then has the fewest repeats. On a tie, the mold that you gave later goes. Standard error says
+  `left out` and that mold's words.
+- If there's no such wall, or your own molds take too many, it says how many the wall takes and exits
+  with 1. Raise `--molds` to get that wall.
 
 ## How it works
 1. It selects molds by laying samples of the wall, changing one mold at a time. It looks for a set

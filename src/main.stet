@@ -13,7 +13,8 @@ import ./wall { Grid, Span }
 // each row, top first and all of one length, with # for a tile and . for an opening.
 // To lay the wall from molds that you already have, give --use once for each, with its edges as
 // they're printed under it on a sheet: top, right, bottom, left, as in stem,stripe,blank,blank.
-// If your molds complete no layout, the plain mold is added. --molds still limits the wall.
+// If your molds complete no layout, the plain mold is added. --molds still limits the wall, so
+// one of yours may be left out to make room for it.
 data Options {
   edges: List<Edge>,  // the edge types to use beside blank (stem and stripe, if there are none)
   use: List<cli.AnyText>,  // a mold that you have, in place of EDGE
@@ -175,6 +176,10 @@ fn main() -> u8 {
 
   io.print_error(sheet.summary(made))
   if added_plain is some(addition) { io.print_error(addition.notice()) }
+  if added_plain?.left_out is some(mold) {
+    io.print_error("tiles: left out {mold.words()}, to keep within --molds")
+  }
+
   for edge in brief.missing_from(made.wall) {
     io.print_error("tiles: the wall has no {edge.name}. More molds or a larger wall may make room.")
   }

@@ -267,6 +267,27 @@ test "one of her molds makes room for the plain one, and she's told which" with 
   })
 }
 
+test "she's told if the search gave up, even when there's no room for the plain mold"
+    with scenarios {
+  with_tool(() => {
+    expect_failure("--use stem,blank,blank,blank -c 15 -r 15 --molds 1", CommandResult {
+      exit_code: 1,
+      stderr: "tiles: the wall takes 2 molds, but --molds allows 1, counting the plain mold. "
+        + "The search gave up, so try more --tries or another --seed.\n",
+    })
+  })
+}
+
+test "she's warned of an edge that goes with the mold that's left out" with scenarios {
+  with_tool(() => {
+    options = "--use blank,stem,blank,blank --use blank,blank,beads,blank --molds 2"
+    expect report_on("####.#\n####..\n", options).lines()[2..] == [
+      "tiles: left out blank,blank,beads,blank, to keep within --molds",
+      "tiles: the wall has no beads. More molds or a larger wall may make room.",
+    ]
+  })
+}
+
 // Plain tiles alone would fill this wall, but each try gives up before it gets back to them.
 test "it's an error if there's no layout even with the plain mold" with scenarios {
   with_tool(() => {

@@ -9,8 +9,9 @@ const advice: LogLine = "The search gave up, so try more --tries or another --se
 
 pub data Outcome { made: Design, added_plain: Addition? }
 
-// The plain mold was added, because hers met with this by themselves.
-pub data Addition { cause: Setback }
+// The plain mold was added, because hers met with `cause` by themselves. One of them may have been
+// left out to make room for it.
+pub data Addition { cause: Setback, left_out: Tile? = none }
 
 pub fn Addition.notice(self) -> Text {
   added = "tiles: added the plain mold, since yours completed no layout"
@@ -19,7 +20,10 @@ pub fn Addition.notice(self) -> Text {
 
 pub data BadName { name: Text }
 
-pub type Refusal = no_layout | too_many(needed: Int, allowed: Int)
+pub type Refusal =
+  | no_layout
+  | too_many(needed: Int, allowed: Int)
+  | too_many_with_plain(needed: Int, allowed: Int, cause: Setback)
 
 pub Refusal is Shown {
   fn text(self) -> LogLine {
@@ -27,6 +31,10 @@ pub Refusal is Shown {
       // Plain tiles fill any wall, so this can only be the search's doing.
       :no_layout => "your molds completed no layout, even with the plain mold. {advice}"
       :too_many(needed, allowed) => "the wall takes {needed} molds, but --molds allows {allowed}"
+      :too_many_with_plain(needed, allowed, cause) => {
+        line: LogLine = "{Refusal.too_many(needed, allowed)}, counting the plain mold"
+        if cause is :gave_up { "{line}. {advice}" } else { line }
+      }
     }
   }
 }
@@ -67,19 +75,75 @@ pub fn edges_on(molds: [Tile]) -> List<Edge> {
   Edge.all.filter(edge => molds.any(mold => mold.count_of(edge) > 0))
 }
 
-// Lays the wall with her molds, or if they complete no layout, with the plain mold as well.
+// Lays the wall with her molds, and the plain mold if it's needed, within her limit.
 pub fn lay(brief: Brief, molds: [Tile], tries: Count, seed: Int) -> Outcome {
   proved require tile.are_distinct(molds)
   proved require every mold in molds { tile.has_only(mold, brief.edges) }
   claim if succeeds { design.keeps_the_rules(result.made, brief) }
 
-  // She never has to make a mold that she isn't told about, or to look for one of hers turned.
+  // She never has to make a mold that she isn't told about, or to look for one of hers turned, or
+  // for the one that she's told was left out.
   claim if succeeds {
     every casting in result.made.castings {
-      molds.has(casting.mold) or (result.added_plain is not none and casting.mold == tile.plain)
+      match result.added_plain {
+        none => molds.has(casting.mold)
+        some(addition) => casting.mold == tile.plain
+          or (molds.has(casting.mold) and addition.left_out != casting.mold)
+      }
     }
   }
 
+  claim before without_limit(asked, offered, allowed_tries) {
+    asked == brief and offered == molds and allowed_tries == tries
+  }
+
+  // A wall that's within her limit is the one that she gets.
+  claim without_limit.calls.size == 1 and every without_limit returned first {
+    if first.made.castings.size <= brief.mold_limit { succeeds and result == first }
+  }
+
+  // If the plain mold takes it over, she's refused only if leaving out one of hers doesn't help.
+  claim before best_with_one_left_out(asked, offered, allowed_tries) {
+    asked == brief and offered == molds and allowed_tries == tries
+  }
+
+  claim after without_limit returned first {
+    if first.made.castings.size > brief.mold_limit {
+      if first.added_plain is not none and has_plain(first.made) {
+        if succeeds {
+          any best_with_one_left_out returned some((_, made)) { made == result.made }
+        } else {
+          best_with_one_left_out returned none
+        }
+      } else {
+        fails
+      }
+    }
+  }
+
+  first = without_limit(brief, molds, tries, seed) catch _ { fail Refusal.no_layout }
+
+  // Only the molds that the wall uses count against her limit.
+  needed = first.made.castings.size
+  if needed <= brief.mold_limit {
+    spec offered = if first.added_plain is none { molds } else { molds + [tile.plain] }
+    proof design.own_molds_keep_the_rules(first.made, brief, offered)
+    return first
+  }
+
+  if first.added_plain is some(addition) and has_plain(first.made) {
+    (left_out, made) = best_with_one_left_out(brief, molds, tries, seed)
+      else fail Refusal.too_many_with_plain(needed, brief.mold_limit, addition.cause)
+    return Outcome { made, added_plain: Addition { ..addition, left_out } }
+  }
+
+  fail Refusal.too_many(needed, brief.mold_limit)
+}
+
+fn has_plain(made: Design) -> Bool { made.castings.any(casting => casting.mold == tile.plain) }
+
+// Lays the wall with her molds, or if they complete no layout, with the plain mold as well.
+fn without_limit(brief: Brief, molds: [Tile], tries: Count, seed: Int) -> Outcome {
   // Her molds are tried in full by themselves, and with the plain mold only if that came to
   // nothing.
   claim before from_seed(asked, offered, allowed_tries) {
@@ -94,29 +158,87 @@ pub fn lay(brief: Brief, molds: [Tile], tries: Count, seed: Int) -> Outcome {
       and from_seed.calls.size == if result.added_plain is none { 1 } else { 2 }
   }
 
-  // She's refused only if there's no layout even with the plain mold, or the wall is over her
-  // limit.
+  // It fails only if there's no layout even with the plain mold.
   claim if fails {
     from_seed(molds: molds) called
-      and (molds.has(tile.plain) or from_seed.calls.size == 2 or from_seed returned _)
-      and every from_seed returned made { made.castings.size > brief.mold_limit }
+      and (molds.has(tile.plain) or from_seed.calls.size == 2)
+      and from_seed never returned _
   }
 
-  var added_plain: Addition? = none
   made = from_seed(brief, molds, tries, seed) catch cause {
-    if molds.has(tile.plain) { fail Refusal.no_layout }
-    added_plain = Addition { cause }
-    from_seed(brief, molds + [tile.plain], tries, seed) catch _ { fail Refusal.no_layout }
+    if molds.has(tile.plain) { fail cause }
+    return Outcome {
+      made: from_seed(brief, molds + [tile.plain], tries, seed),
+      added_plain: Addition { cause },
+    }
   }
 
-  // Only the molds that the wall uses count against her limit.
-  if made.castings.size > brief.mold_limit {
-    fail Refusal.too_many(made.castings.size, brief.mold_limit)
+  Outcome { made, added_plain: none }
+}
+
+// Leaves out each of her molds in turn, as if she'd named the rest and then the plain mold. Returns
+// the best of those walls that will do, after the mold that it goes without.
+fn best_with_one_left_out(brief: Brief, molds: [Tile], tries: Count, seed: Int) -> (Tile, Design)? {
+  proved require tile.are_distinct(molds) and not molds.has(tile.plain)
+  proved require every mold in molds { tile.has_only(mold, brief.edges) }
+  claim if result is some((left_out, made)) {
+    design.keeps_the_rules(made, brief) and every casting in made.castings {
+      casting.mold == tile.plain or (molds.has(casting.mold) and casting.mold != left_out)
+    }
   }
 
-  spec offered = if added_plain is none { molds } else { molds + [tile.plain] }
-  proof design.own_molds_keep_the_rules(made, brief, offered)
-  Outcome { made, added_plain }
+  claim from_seed.calls.size == molds.size
+  claim before from_seed(_, offered, allowed_tries) {
+    allowed_tries == tries
+      and molds.get(from_seed.calls.size) is some(left_out)
+      and offered == molds.filter(mold => mold != left_out) + [tile.plain]
+  }
+
+  claim if result is some((_, made)) { from_seed returned made and will_do(brief, made) }
+  claim every from_seed returned other {
+    if will_do(brief, other) {
+      result is some((_, made)) and flaws(brief, made) <= flaws(brief, other)
+    }
+  }
+
+  var best: (Tile, Design)? = none
+  for left_out in molds {
+    offered = with_plain_for(left_out, molds)
+    made = from_seed(Brief { ..brief, edges: edges_on(offered) }, offered, tries, seed) catch _ {
+      continue
+    }
+
+    if not will_do(brief, made) { continue }
+
+    // On a tie, the later mold is the one to leave out.
+    if best is some((_, kept)) and flaws(brief, kept) < flaws(brief, made) { continue }
+    proof design.own_molds_keep_the_rules(made, brief, offered)
+    best = (left_out, made)
+  }
+
+  best
+}
+
+fn with_plain_for(left_out: Tile, molds: [Tile]) -> List<Tile> {
+  proved require tile.are_distinct(molds) and not molds.has(tile.plain)
+  claim tile.are_distinct(result)
+
+  rest = molds.filter(mold => mold != left_out)
+  prove every laid: Tile {
+    rest.count(mold => mold.casts(laid)) <= molds.count(mold => mold.casts(laid))
+  }
+
+  rest + [tile.plain]
+}
+
+fn will_do(brief: Brief, made: Design) -> Bool {
+  made.castings.size <= brief.mold_limit
+    and made.castings.any(casting => casting.mold != tile.plain)
+}
+
+// The numbers of her edges that the wall lacks and of its repeats, which matter in that order.
+fn flaws(brief: Brief, made: Design) -> (Int, Int) {
+  (brief.missing_from(made.wall).size, made.wall.repeats())
 }
 
 // Lays the wall upright, or if the search gives up on that, on its side. Each laying starts from
