@@ -111,6 +111,14 @@ test "a wall that's larger than the sample still has few repeats" {
   expect made.wall.repeats() <= 5
 }
 
+test "a border of 100 by 2 has at most 10 repeats" {
+  set_time_limit(120s)
+  brief = Brief { grid: Grid { columns: 100, rows: 2 }, edges: Edge.all, mold_limit: 8 }
+  made = create(brief, 24, each(1..=20))
+  expect_rules(brief, made)
+  expect slow_repeats(made.wall) <= 10 and brief.missing_from(made.wall).is_empty()
+}
+
 test "with too few molds to avoid repeats, the layout with the fewest is chosen" {
   brief = Brief { grid: Grid { columns: 10, rows: 10 }, edges: [:stem], mold_limit: 2 }
   made = create(brief, 20, 1)
