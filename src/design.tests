@@ -1,4 +1,6 @@
-import ./helpers { expect_rules, grid_of, is_sound, kitchen, slow_repeats, tiles_of, wall_of }
+import ./helpers {
+  expect_rules, grid_of, grid_where, is_sound, kitchen, slow_repeats, tiles_of, wall_of,
+}
 import ./tile { Edge }
 
 type Short = Int where 1 <= it <= 5
@@ -117,6 +119,23 @@ test "a border of 100 by 2 has at most 10 repeats" {
   made = create(brief, 24, each(1..=20))
   expect_rules(brief, made)
   expect slow_repeats(made.wall) <= 10 and brief.missing_from(made.wall).is_empty()
+}
+
+test "a long, thin wall repeats at most a tenth of its patches, however it's shaped" {
+  set_time_limit(120s)
+  seed = each(0..4)
+  var rng = random.new(seed)
+  thickness = rng.between(2, 4)
+  length = rng.between(100, 140) / (thickness - 1)
+  grid = match each("low", "tall", "notched", "bent") {
+    "low" => Grid { columns: length, rows: thickness }
+    "tall" => Grid { columns: thickness, rows: length }
+    "notched" => grid_where(length, thickness, (x, y) => (x, y) != (0, 0))
+    else => grid_where(length, 25, (x, y) => x < thickness or y < thickness)
+  }
+
+  made = create(Brief { grid, edges: Edge.all, mold_limit: 8 }, 24, seed)
+  expect 10 * slow_repeats(made.wall) <= made.wall.patches().size
 }
 
 test "with too few molds to avoid repeats, the layout with the fewest is chosen" {

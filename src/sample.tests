@@ -4,6 +4,15 @@ test "a sample is odd or even as the wall is" (span: Span) {
   expect span_of(span) % 2 == span % 2 and span_of(span) <= min(span, 21)
 }
 
+test "a long, thin wall's sample is all of it, or has half the tiles of a square's" {
+  length = each(21, 60, 111, 221, 442, 1001)
+  thickness = each(1, 2, 3, 7, 11, 19)
+  (columns, rows) = each((length, thickness), (thickness, length))
+  missing = each(0, 1)
+  grid = Grid.cut(columns, rows, cell => cell == columns * rows / 2 and missing == 1)
+  expect Samples(grid).part.tile_count() >= min(grid.tile_count(), 200)
+}
+
 test "a small wall with openings is its own sample" {
   expect Samples(grid_of(kitchen)) == Samples { part: grid_of(kitchen), miniature: none }
 }
