@@ -58,6 +58,8 @@
   still written, standard error says which is missing, and the exit code is 0.
 - A notch, a lone tile or a narrow strip mustn't leave the rest of the wall dull. It may be left plain
   itself.
+- A long, thin wall does about as well whether I draw it or give its size. With four edges, a border of
+  100 by 2 has at most 10 repeats for seeds 1 to 20, and takes no more than about a second.
 - Molds are numbered from the most used to the least, and with `--use`, ties go in the order that I
   gave them. Quantities allow nothing for breakage.
 - A summary line goes to standard error. A bad option or drawing exits with 2, and a drawing that

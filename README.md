@@ -65,9 +65,9 @@ No set is selected then, and your edge types are those on your molds, so don't g
 ## How it works
 1. It selects molds by laying samples of the wall, changing one mold at a time. It looks for a set
    that repeats little, leaves many choices and shows each chosen edge (src/selection.stet). A small
-   shape is its own sample. A larger one is sampled at its roomiest part, and a set must also fill a
-   miniature that has every piece, notch and strip (src/sample.stet). `--use` skips this
-   step, and has no other set to go on to (src/shelf.stet).
+   shape is its own sample. A larger one is sampled at its roomiest part, which is longer if the wall
+   is thin. With openings, a set must also fill a miniature that has every piece, notch and strip
+   (src/sample.stet). `--use` skips this step, and has no other set to go on to (src/shelf.stet).
 2. It fills the wall by narrowing the choices and backtracking, and tries first the tile that makes
    the rarest patch (src/choices.stet, src/layout.stet).
 3. It does that 24 times, and keeps the layout with the fewest repeats. If that's short of your

@@ -15,26 +15,42 @@ const miniature_run = 8
 pub data Samples { part: Grid, miniature: Grid? }
 
 pub fn Samples.new(grid: Grid) -> Samples {
-  if not grid.has_openings() {
-    part = Grid { columns: span_of(grid.columns), rows: span_of(grid.rows) }
-    return Samples { part, miniature: none }
-  }
-
   // This only closes the gaps, so that pieces that stand far apart can share a sample.
-  packed = shortened(grid, max(grid.columns, grid.rows))
-  part = roomiest_part(packed)
-  Samples { part, miniature: if part == packed { none } else { shortened(packed, miniature_run) } }
+  packed = if grid.has_openings() { shortened(grid, max(grid.columns, grid.rows)) } else { grid }
+  part = best_part(packed)
+  needs_miniature = part != packed and packed.has_openings()
+  Samples { part, miniature: if needs_miniature { shortened(packed, miniature_run) } else { none } }
 }
 
-// The whole of a small wall, or else the part that has the most room for a pattern.
-fn roomiest_part(grid: Grid) -> Grid {
-  if grid.tile_count() <= most_tiles and grid.cell_count() <= most_cells { return grid }
+// The whole of a small wall, or else a roomy part. A thin wall's part is a longer one, since almost
+// any set can lay a few dozen tiles without a repeat.
+fn best_part(grid: Grid) -> Grid {
+  if is_small(grid) { return grid }
 
-  columns = span_of(grid.columns)
-  rows = span_of(grid.rows)
+  var reach = sample_span, part = roomiest_part(grid, reach)
+  while 2 * part.tile_count() <= most_tiles {
+    reach *= 2
+    longer = roomiest_part(grid, reach)
+    if not is_small(longer) { break }
+    part = longer
+  }
+
+  part
+}
+
+fn is_small(grid: Grid) -> Bool {
+  grid.tile_count() <= most_tiles and grid.cell_count() <= most_cells
+}
+
+// Of the parts that go about this far each way, the one that has the most room for a pattern.
+fn roomiest_part(grid: Grid, reach: Int) -> Grid {
+  columns = span_of(grid.columns, reach)
+  rows = span_of(grid.rows, reach)
+  if not grid.has_openings() { return Grid { columns, rows } }
+
   var parts = List<Grid>()
-  for top in starts(grid.rows - rows) {
-    for left in starts(grid.columns - columns) {
+  for top in starts(grid.rows - rows, reach) {
+    for left in starts(grid.columns - columns, reach) {
       parts.push(part_of(grid, top * grid.columns + left, columns, rows))
     }
   }
@@ -43,13 +59,13 @@ fn roomiest_part(grid: Grid) -> Grid {
 }
 
 // A sample is odd or even as the wall is, because some sets only fill one or the other.
-fn span_of(span: Span) -> Span {
-  if span <= sample_span { span } else { sample_span + span % 2 }
+fn span_of(span: Span, reach: Int) -> Span {
+  if span <= reach { span } else { reach + span % 2 }
 }
 
 // Parts overlap by half, so that no small piece of the wall falls between two.
-fn starts(last: Size) -> List<Int> {
-  stride = sample_span / 2
+fn starts(last: Size, reach: Int) -> List<Int> {
+  stride = reach / 2
   List.filled_by(last.ceil_div(stride) + 1, index => min(index * stride, last))
 }
 

@@ -1,7 +1,8 @@
 import ./helpers { grid_of, grid_where, kitchen }
 
 test "a sample is odd or even as the wall is" (span: Span) {
-  expect span_of(span) % 2 == span % 2 and span_of(span) <= min(span, 21)
+  sampled = span_of(span, 20)
+  expect sampled % 2 == span % 2 and sampled <= min(span, 21)
 }
 
 test "a long, thin wall's sample is all of it, or has half the tiles of a square's" {
@@ -20,12 +21,12 @@ test "a small wall with openings is its own sample" {
 test "a larger wall is sampled where it's solid, wherever that is" {
   (left, top) = each((0, 0), (44, 0), (20, 10), (44, 26))
   grid = grid_where(64, 46, (x, y) => (0 <= x - left < 20 and 0 <= y - top < 20) or y == 3)
-  expect roomiest_part(grid) == Grid { columns: 20, rows: 20 }
+  expect best_part(grid) == Grid { columns: 20, rows: 20 }
 }
 
 test "a few patches count for more than many strips" {
   grid = grid_where(100, 20, (x, y) => if x < 60 { x % 2 == 0 } else { x >= 95 and y < 5 })
-  expect room_in(roomiest_part(grid)) == (16, 40, 25)
+  expect room_in(roomiest_part(grid, 20)) == (16, 40, 25)
 }
 
 test "a part keeps the wall's lone tiles, and makes none of its own" {
@@ -35,8 +36,7 @@ test "a part keeps the wall's lone tiles, and makes none of its own" {
 test "a sample finds the only tiles in a large drawing" {
   count = each(1, 2)
   first = each(0, 19, 98)
-  expect roomiest_part(grid_where(100, 100, (x, y) => y == 59 and 0 <= x - first < count))
-      .tile_count()
+  expect best_part(grid_where(100, 100, (x, y) => y == 59 and 0 <= x - first < count)).tile_count()
     == count
 }
 
