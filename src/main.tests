@@ -97,6 +97,16 @@ test "a drawing without openings gives the same sheet and summary as its size" w
   })
 }
 
+test "an empty margin costs her no edge" with scenarios {
+  with_tool(() => {
+    margin = "########################.\n".repeat(21)
+    expect report_on(margin, "stem stripe beads ribbon --molds 4")
+      == "504 tiles in a wall of 25 by 21, from 4 molds. "
+        + "Repeated two-by-two patches: 95 of 460, the fewest in 15 completed layouts.\n"
+    expect not report_on(margin, "stem --molds 1").contains("the wall has no")
+  })
+}
+
 test "--shape is refused with --columns or --rows, even at their defaults" with scenarios {
   with_tool(() => {
     write_file("full.txt", "############\n".repeat(8))
