@@ -1,5 +1,6 @@
 import ./helpers {
-  expect_rules, grid_of, grid_where, is_sound, kitchen, slow_repeats, tiles_of, wall_of,
+  drawn_with_and_without_margins, expect_rules, grid_of, grid_where, is_sound, kitchen,
+  slow_repeats, tiles_of, wall_of,
 }
 import ./tile { Edge }
 
@@ -45,6 +46,17 @@ test "any shape that's laid on its side keeps the rules" (
   // Three of these have a mirror image that's another mold.
   molds = tiles_of(".... s... d... sd.. ssd. sdd.")
   expect_rules(brief, from_set(brief, :on_its_side, molds, 4, edit rng))
+}
+
+test "empty margins never change the molds, or how the tiles are set" {
+  set_time_limit(120s)
+  seed = each(0..9)
+  (bare, framed) = drawn_with_and_without_margins(seed)
+  brief = Brief { grid: bare, edges: [:stem, :stripe], mold_limit: 2 + seed % 4 }
+  without = create(brief, 4, seed)
+  within = create(Brief { ..brief, grid: framed }, 4, seed)
+  expect within.castings == without.castings and within.wall.tiles() == without.wall.tiles()
+  expect is_sound(framed, within.wall.cells)
 }
 
 test "the kitchen shows both edges, with at most 5 repeats" {

@@ -1,4 +1,5 @@
 // Plain versions of the rules, written from SPEC.md, and ways to write tiles and to read pictures.
+import arrays
 import html
 import random
 import ./design { Design }
@@ -56,6 +57,27 @@ pub fn grid_of(text: Str) -> Grid {
 // The shape that has a tile at each column and row for which this is true.
 pub fn grid_where(columns: Span, rows: Span, has_tile: fn(Int, Int) -> Bool) -> Grid {
   Grid.cut(columns, rows, cell => not has_tile(cell % columns, cell / columns))
+}
+
+// The same shape, with this many rows or columns of openings at the top, right, bottom and left.
+pub fn with_margins(grid: Grid, margins: [Int; 4]) -> Grid {
+  [top, right, bottom, left] = margins
+  grid_where(left + grid.columns + right, top + grid.rows + bottom, (x, y) => {
+    0 <= x - left < grid.columns
+      and 0 <= y - top < grid.rows
+      and not grid.is_opening((y - top) * grid.columns + x - left)
+  })
+}
+
+// A wall that may be small or large each way, with up to two sockets, and then that wall in
+// margins.
+pub fn drawn_with_and_without_margins(seed: Int) -> (Grid, Grid) {
+  var rng = random.new(seed)
+  columns = rng.between(3, 45)
+  rows = rng.between(3, 30)
+  sockets = List.filled_by(seed % 3, _ => rng.below(columns * rows))
+  grid = Grid.cut(columns, rows, cell => sockets.has(cell))
+  (grid, with_margins(grid, arrays.map([2, 3, 4, 30], widest => rng.below(widest))))
 }
 
 // Lays the cells in order. A dash stands for an opening.

@@ -1,4 +1,4 @@
-import ./helpers { grid_of, grid_where, kitchen }
+import ./helpers { drawn_with_and_without_margins, grid_of, grid_where, kitchen }
 
 test "a sample is odd or even as the wall is" (span: Span) {
   sampled = span_of(span, 20)
@@ -12,6 +12,11 @@ test "a long, thin wall's sample is all of it, or has half the tiles of a square
   missing = each(0, 1)
   grid = Grid.cut(columns, rows, cell => cell == columns * rows / 2 and missing == 1)
   expect Samples(grid).part.tile_count() >= min(grid.tile_count(), 200)
+}
+
+test "empty margins never change the samples" {
+  (bare, framed) = drawn_with_and_without_margins(each(0..200))
+  expect Samples(framed) == Samples(bare)
 }
 
 test "a small wall with openings is its own sample" {

@@ -1,5 +1,7 @@
 import ./design { Casting }
-import ./helpers { drawn_molds, expect_rules, grid_of, slow_repeats, tiles_of }
+import ./helpers {
+  drawn_molds, drawn_with_and_without_margins, expect_rules, grid_of, slow_repeats, tiles_of,
+}
 import ./tile { Side }
 import ./wall { Grid }
 
@@ -153,4 +155,19 @@ test "swapping columns and rows never decides if there's a layout, or the plain 
   molds = drawn_molds(seed)
   expect verdict(Grid { columns: long, rows: low }, molds, tries, seed)
     == verdict(Grid { columns: low, rows: long }, molds, tries, seed)
+}
+
+test "empty margins never change the wall from her molds, or a refusal" {
+  set_time_limit(120s)
+  seed = each(0..60)
+  (bare, framed) = drawn_with_and_without_margins(seed)
+  molds = drawn_molds(seed)
+  without = lay(brief_for(bare, molds, 3), molds, 2, seed) catch refusal {
+    expect lay(brief_for(framed, molds, 3), molds, 2, seed) fails refusal
+    return
+  }
+
+  within = lay(brief_for(framed, molds, 3), molds, 2, seed)
+  expect within.added_plain == without.added_plain and within.made.castings == without.made.castings
+  expect within.made.wall.tiles() == without.made.wall.tiles()
 }
