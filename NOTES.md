@@ -23,6 +23,7 @@
     that it was added.
 11. The words under a mold are its edges as pictured, and `--use` reads them as that same mold.
 12. My drawing is never overwritten.
+13. Empty margins never change which tiles I get, or how they're set.
 
 ## Other rules
 - A tile may be set any of four ways up, but is never mirrored.

@@ -25,9 +25,11 @@ opening:
     out/tiles --shape kitchen.txt --out wall.svg
 
 The drawing gives the wall's size, up to 1,000,000 each way, so leave out `--columns` and `--rows`.
-Rows and columns with only openings still count. The lines must be of one length, with no other
-characters, and at least one tile in all. They end in LF or CRLF, and empty ones at the end are
-ignored.
+Rows and columns with only openings still count in its size and numbering, but around the outside they
+change nothing else: you get the same molds and tiles as without them. The lines must be of one
+length, with no other characters, and at least one tile in all. They end in LF or CRLF, and empty ones
+at the end are ignored. If `--out` is the drawing's file, by any path or link, it says so, exits with 2
+and leaves the drawing alone.
 
 Edges beside an opening are blank, so a tile that touches no other is plain, which takes one of your
 molds. Separate pieces share the molds and the count of repeats. On the sheet, openings are empty

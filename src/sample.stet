@@ -15,7 +15,8 @@ const miniature_run = 8
 pub data Samples { part: Grid, miniature: Grid? }
 
 pub fn Samples.new(grid: Grid) -> Samples {
-  // This only closes the gaps, so that pieces that stand far apart can share a sample.
+  // This only drops the margins and closes the gaps, so that pieces that stand far apart can share
+  // a sample. Nothing below may look at `grid` again, or a margin could change her tiles.
   packed = if grid.has_openings() { shortened(grid, max(grid.columns, grid.rows)) } else { grid }
   part = best_part(packed)
   needs_miniature = part != packed and packed.has_openings()
@@ -99,7 +100,7 @@ fn room_in(grid: Grid) -> (Int, Int, Int) {
 }
 
 // The whole shape, with every piece, notch and strip. Each run of equal rows or columns is cut down
-// to about `longest`, or to one if it has no tiles.
+// to about `longest`, or to one if it has no tiles, or to none if it's an empty margin.
 fn shortened(grid: Grid, longest: Size) -> Grid {
   columns = kept_lines(grid.columns, longest, x => {
     List.filled_by(grid.rows, y => grid.is_opening(y * grid.columns + x))
@@ -121,6 +122,8 @@ fn kept_lines(count: Span, longest: Size, openings_in: fn(Size) -> List<Bool>) -
   var kept = List<Size>()
   for run in lines.chunks_by(line => openings_in(line)) {
     has_tiles = openings_in(run[0]).has(false)
+    is_at_one_end = run.has(0) != run.has(count - 1)
+    if is_at_one_end and not has_tiles { continue }
     kept.extend(run.first_items(if has_tiles { longest + (longest + run.size) % 2 } else { 1 }))
   }
 

@@ -57,6 +57,5 @@ test "a miniature keeps a notch, a strip and a lone tile, and each stretch stays
 
 test "pieces that stand far apart are sampled together" {
   grid = grid_where(300, 100, (x, y) => x % 100 < 2 and y >= 98)
-  expect Samples(grid)
-    == Samples { part: grid_of("......... ##.##.##. ##.##.##."), miniature: none }
+  expect Samples(grid) == Samples { part: grid_of("##.##.## ##.##.##"), miniature: none }
 }
