@@ -118,6 +118,19 @@ test "eight molds show all four edges on a kitchen wall" {
   expect brief.missing_from(made.wall) == []
 }
 
+test "two tiles beside a wall of 24 by 21 cost no edge" {
+  set_time_limit(120s)
+  brief = Brief {
+    grid: grid_where(25, 21, (x, y) => x < 24 or y < 2),
+    edges: Edge.all,
+    mold_limit: 4,
+  }
+
+  made = create(brief, 24, each(1, 2))
+  expect_rules(brief, made)
+  expect brief.missing_from(made.wall) == []
+}
+
 test "a wall that's larger than the sample still has few repeats" {
   brief = Brief { grid: Grid { columns: 30, rows: 20 }, edges: [:stem], mold_limit: 8 }
   made = create(brief, 8, 1)
