@@ -131,6 +131,27 @@ test "two tiles beside a wall of 24 by 21 cost no edge" {
   expect brief.missing_from(made.wall) == []
 }
 
+// Dashes fill each of these walls, so one mold is enough for each edge.
+test "whatever sticks out of a wall, it shows an edge for each mold if dashes can fill it" {
+  set_time_limit(120s)
+  seed = each(0..16)
+  var rng = random.new(seed)
+  across = 2 * rng.between(11, 15)
+  along = rng.between(19, 25)
+  first = rng.below(along - 3)
+  end = first + 2 * rng.between(1, 2)
+  side = if rng.chance(0.5) { 0 } else { across }
+  grid = if rng.chance(0.5) {
+    grid_where(across + 1, along, (x, y) => x != side or first <= y < end)
+  } else {
+    grid_where(along, across + 1, (x, y) => y != side or first <= x < end)
+  }
+
+  edges: List<Edge> = if seed % 2 == 0 { [:stem] } else { [:stem, :stripe] }
+  brief = Brief { grid, edges, mold_limit: edges.size }
+  expect brief.missing_from(create(brief, 24, seed).wall) == []
+}
+
 test "a wall that's larger than the sample still has few repeats" {
   brief = Brief { grid: Grid { columns: 30, rows: 20 }, edges: [:stem], mold_limit: 8 }
   made = create(brief, 8, 1)
