@@ -58,7 +58,8 @@
 - If a chosen edge type isn't on the wall, as can happen with very few molds or tiles, the sheet is
   still written, standard error says which is missing, and the exit code is 0.
 - A notch, a lone tile or a narrow strip mustn't leave the rest of the wall dull. It may be left plain
-  itself.
+  itself, and a lone tile may bring more repeats. Tiles that stick out of a wall mustn't cost me an
+  edge just by making its outline odd.
 - A long, thin wall does about as well whether I draw it or give its size. With four edges, a border of
   100 by 2 has at most 10 repeats for seeds 1 to 20, and takes no more than about a second.
 - Molds are numbered from the most used to the least, and with `--use`, ties go in the order that I

@@ -45,10 +45,14 @@ fn is_small(grid: Grid) -> Bool {
 
 // Of the parts that go about this far each way, the one that has the most room for a pattern.
 fn roomiest_part(grid: Grid, reach: Int) -> Grid {
-  columns = span_of(grid.columns, reach)
-  rows = span_of(grid.rows, reach)
-  if not grid.has_openings() { return Grid { columns, rows } }
+  if not grid.has_openings() {
+    return Grid { columns: span_of(grid.columns, reach), rows: span_of(grid.rows, reach) }
+  }
 
+  // The outline doesn't say whether a shape is odd or even, since a tile or two can change it. So a
+  // part is cut even, which suits the most sets, and the miniature rules out those that don't fit.
+  columns = min(grid.columns, reach)
+  rows = min(grid.rows, reach)
   var parts = List<Grid>()
   for top in starts(grid.rows - rows, reach) {
     for left in starts(grid.columns - columns, reach) {
@@ -59,7 +63,7 @@ fn roomiest_part(grid: Grid, reach: Int) -> Grid {
   parts.max_by(part => room_in(part)) else panic("there's a part at the top left")
 }
 
-// A sample is odd or even as the wall is, because some sets only fill one or the other.
+// A rectangle's sample is odd or even as it is, because some sets only fill one or the other.
 fn span_of(span: Span, reach: Int) -> Span {
   if span <= reach { span } else { reach + span % 2 }
 }

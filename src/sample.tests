@@ -1,6 +1,6 @@
 import ./helpers { drawn_with_and_without_margins, grid_of, grid_where, kitchen }
 
-test "a sample is odd or even as the wall is" (span: Span) {
+test "a rectangle's sample is odd or even as it is" (span: Span) {
   sampled = span_of(span, 20)
   expect sampled % 2 == span % 2 and sampled <= min(span, 21)
 }
