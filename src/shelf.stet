@@ -109,7 +109,8 @@ pub fn lay(brief: Brief, molds: [Tile], tries: Count, seed: Int) -> Outcome {
 
   claim after without_limit returned first {
     if first.made.castings.size > brief.mold_limit {
-      if first.added_plain is not none and has_plain(first.made) {
+      if first.added_plain is not none
+          and first.made.castings.any(casting => casting.mold == tile.plain) {
         if succeeds {
           any best_with_one_left_out returned some((_, made)) { made == result.made }
         } else {
@@ -131,7 +132,8 @@ pub fn lay(brief: Brief, molds: [Tile], tries: Count, seed: Int) -> Outcome {
     return first
   }
 
-  if first.added_plain is some(addition) and has_plain(first.made) {
+  uses_plain = first.made.castings.any(casting => casting.mold == tile.plain)
+  if uses_plain and first.added_plain is some(addition) {
     (left_out, made) = best_with_one_left_out(brief, molds, tries, seed)
       else fail Refusal.too_many_with_plain(needed, brief.mold_limit, addition.cause)
     return Outcome { made, added_plain: Addition { ..addition, left_out } }
@@ -139,8 +141,6 @@ pub fn lay(brief: Brief, molds: [Tile], tries: Count, seed: Int) -> Outcome {
 
   fail Refusal.too_many(needed, brief.mold_limit)
 }
-
-fn has_plain(made: Design) -> Bool { made.castings.any(casting => casting.mold == tile.plain) }
 
 // Lays the wall with her molds, or if they complete no layout, with the plain mold as well.
 fn without_limit(brief: Brief, molds: [Tile], tries: Count, seed: Int) -> Outcome {
@@ -177,7 +177,7 @@ fn without_limit(brief: Brief, molds: [Tile], tries: Count, seed: Int) -> Outcom
 }
 
 // Leaves out each of her molds in turn, as if she'd named the rest and then the plain mold. Returns
-// the best of those walls that will do, after the mold that it goes without.
+// the mold that it's best to go without, and that wall.
 fn best_with_one_left_out(brief: Brief, molds: [Tile], tries: Count, seed: Int) -> (Tile, Design)? {
   proved require tile.are_distinct(molds) and not molds.has(tile.plain)
   proved require every mold in molds { tile.has_only(mold, brief.edges) }
@@ -188,16 +188,26 @@ fn best_with_one_left_out(brief: Brief, molds: [Tile], tries: Count, seed: Int) 
   }
 
   claim from_seed.calls.size == molds.size
-  claim before from_seed(_, offered, allowed_tries) {
-    allowed_tries == tries
+  claim before from_seed(asked, offered, allowed_tries) {
+    asked.grid == brief.grid
+      and allowed_tries == tries
       and molds.get(from_seed.calls.size) is some(left_out)
       and offered == molds.filter(mold => mold != left_out) + [tile.plain]
   }
 
-  claim if result is some((_, made)) { from_seed returned made and will_do(brief, made) }
+  // Of those within her limit that aren't all plain, none has more of her edges than the one that
+  // she gets, or as many with fewer repeats.
+  claim if result is some((_, made)) {
+    from_seed returned made and any laid in made.wall.tiles() { laid != tile.plain }
+  }
+
   claim every from_seed returned other {
-    if will_do(brief, other) {
-      result is some((_, made)) and flaws(brief, made) <= flaws(brief, other)
+    if other.castings.size <= brief.mold_limit
+        and any laid in other.wall.tiles() { laid != tile.plain } {
+      result is some((_, made))
+        and brief.missing_from(made.wall).size <= brief.missing_from(other.wall).size
+        and (brief.missing_from(made.wall).size < brief.missing_from(other.wall).size
+          or made.wall.repeats() <= other.wall.repeats())
     }
   }
 
@@ -208,7 +218,8 @@ fn best_with_one_left_out(brief: Brief, molds: [Tile], tries: Count, seed: Int) 
       continue
     }
 
-    if not will_do(brief, made) { continue }
+    if made.castings.size > brief.mold_limit { continue }
+    if made.wall.tiles().all(laid => laid == tile.plain) { continue }
 
     // On a tie, the later mold is the one to leave out.
     if best is some((_, kept)) and flaws(brief, kept) < flaws(brief, made) { continue }
@@ -222,6 +233,7 @@ fn best_with_one_left_out(brief: Brief, molds: [Tile], tries: Count, seed: Int) 
 fn with_plain_for(left_out: Tile, molds: [Tile]) -> List<Tile> {
   proved require tile.are_distinct(molds) and not molds.has(tile.plain)
   claim tile.are_distinct(result)
+  claim every mold in result { mold == tile.plain or (molds.has(mold) and mold != left_out) }
 
   rest = molds.filter(mold => mold != left_out)
   prove every laid: Tile {
@@ -229,11 +241,6 @@ fn with_plain_for(left_out: Tile, molds: [Tile]) -> List<Tile> {
   }
 
   rest + [tile.plain]
-}
-
-fn will_do(brief: Brief, made: Design) -> Bool {
-  made.castings.size <= brief.mold_limit
-    and made.castings.any(casting => casting.mold != tile.plain)
 }
 
 // The numbers of her edges that the wall lacks and of its repeats, which matter in that order.
