@@ -178,7 +178,7 @@ def shaded_places(section):
 Checked = collections.namedtuple("Checked", "repeats molds")
 
 
-def check(columns, rows, mold_limit, edges, has_tile=None, shelf=()):
+def check(columns, rows, mold_limit, edges, has_tile=None, shelf=(), seed=1):
     """Checks a rectangle, or the shape that `has_tile` draws in it, with any molds from a shelf."""
     places = drawn = {(x, y) for x in range(columns) for y in range(rows)}
     size = f"--columns {columns} --rows {rows}"
@@ -190,7 +190,7 @@ def check(columns, rows, mold_limit, edges, has_tile=None, shelf=()):
                 print("".join("#" if (x, y) in drawn else "." for x in range(columns)), file=file)
 
     choice = " ".join("--use " + ",".join(mold) for mold in shelf) or edges
-    options = f"{size} --molds {mold_limit} {choice}".split()
+    options = f"{size} --molds {mold_limit} --seed {seed} {choice}".split()
     ran = subprocess.run([os.environ["PROGRAM"], *options], capture_output=True)
     assert ran.returncode == 0, ran.stderr
     sheet = ElementTree.fromstring(ran.stdout)
@@ -264,3 +264,11 @@ check(30, 20, 200, "stem stripe beads ribbon", shelf=[mold[1:] + mold[:1] for mo
 
 # The lone tile needs the plain mold.
 check(4, 2, 2, "stem", lambda x, y: x < 2 or (x, y) == (3, 0), [("blank", "stem", "stem", "blank")])
+
+# One socket needs it too, and one of the kitchen's eight molds makes room.
+assert len(check(20, 6, 8, "stem stripe", lambda x, y: (x, y) != (5, 4), kitchen).molds) == 8
+
+# These only lay this wall on its side, in margins as well.
+wide = check(12, 8, 8, "stem stripe beads ribbon", seed=3).molds
+check(60, 25, 8, "stem stripe beads ribbon", shelf=wide)
+check(63, 26, 8, "stem stripe beads ribbon", lambda x, y: 1 < x < 62 and y > 0, wide)
