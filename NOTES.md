@@ -4,6 +4,9 @@
 - Should a mold be left out if the wall would be over `--molds` even without counting the added plain
   one? The ticket speaks of the plain mold taking it over. For now it's tried whenever that wall has
   a plain tile, since going without one mold can leave others unused too.
+- Should swapping `--columns` and `--rows` be able to decide whether a wall is within `--molds`? It
+  never decides whether there's a layout, but the two walls may use different numbers of my molds. For
+  now the one that's over is refused, as the ticket's rule for leaving a mold out asks.
 
 ## Rules that must always hold
 1. Where two tiles touch, their edges are of the same type. Meeting at a corner isn't touching.
@@ -66,8 +69,8 @@
   gave them. Quantities allow nothing for breakage.
 - A summary line goes to standard error. A bad option or drawing exits with 2, and a drawing that
   can't be read or a sheet that can't be saved with 1. `--out` replaces a file that's already there,
-  but a refusal leaves it as it was. If it's the drawing's file, by any path or link, that's a bad
-  option, and is reported before any fault in the drawing.
+  but a refusal leaves it as it was. An `--out` that's the drawing's file is reported before any fault
+  in the drawing.
 - In a drawing, a space, a byte-order mark and a CR with no LF after it are faults like any other
   character. An empty line before the last row is a line of length 0.
 - A drawing without openings gives the very same sheet and summary as `--columns` and `--rows`.

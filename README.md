@@ -60,7 +60,7 @@ No set is selected then, and your edge types are those on your molds, so don't g
   of yours is left out in turn, as if you'd named the rest and then the plain mold. Of those walls that
   are within the limit and aren't all plain, you get the one that lacks the fewest of your edges, and
   then has the fewest repeats. On a tie, the mold that you gave later goes. Standard error says
-  `left out` and that mold's words.
+  `left out` and that mold's words. It takes as long as laying the wall once more for each mold.
 - If there's no such wall, or your own molds take too many, it says how many the wall takes and exits
   with 1. Raise `--molds` to get that wall.
 
@@ -88,7 +88,10 @@ For every design that the program makes, with the options that it read:
 - The wall has the size that you asked for. With a drawing, it has a tile for each `#` in the lines
   and none for a `.`, and without one it has no gaps. A drawing is refused just when its lines break
   the rules above, and then no sheet is written. Splitting the file into lines is only tested.
-- Touching edges have the same type, and only blank edges face an opening or the outside.
+- A sheet is only saved to a file that the system has said isn't the drawing's. That it knows the
+  drawing by any path or link is only tested.
+- Touching edges have the same type, and only blank edges face an opening or the outside. For a wall
+  that was laid on its side, that's checked on every call, as it's turned back.
 - There are no more molds than you allowed, and no edge types but yours and blank. With `--use`, the
   number of molds is checked on every call, and a wall with too many is refused.
 - Each tile comes from exactly one listed mold, turned but not mirrored. Each mold's quantity is the
@@ -116,23 +119,31 @@ Without `--use`:
 
 With `--use`:
 - Every listed mold is one that you named, or else it's the plain mold and you're told that it was
-  added. It stands a way up that you named it. That it's the first way up is only tested.
-- Your tries are made with all of your molds, and again with the plain mold only if none of them
-  completed a layout.
+  added. It stands a way up that you named it, and isn't one that was left out. That it's the first
+  way up is only tested.
+- Your tries are made with all of your molds. If they all give up, they're made again with the wall on
+  its side, unless that's the same shape. The plain mold is added only if none completed a layout.
+- If that wall is within `--molds`, it's the one that you get. If it's over and has an added plain
+  mold, each of yours is left out in turn. Of those walls that are within the limit and aren't all
+  plain, none has more of your edges than yours, or as many with fewer repeats. The tie, and that it's
+  the very wall that you'd get by naming the rest, are only tested.
 - Your molds are refused only if no try completes a layout even with the plain mold, or the chosen
-  layout takes more molds than you allowed. Then no sheet is written. A refusal doesn't mean that no
-  such wall exists.
+  layout takes more molds than you allowed and there's no such wall with one left out. Then no sheet is
+  written. A refusal doesn't mean that no wall exists.
 
 ## What's only tested
 The proofs don't say that a search succeeds, or that a score is a good one, and they stop before the
 sheet's text is written. These rest on tests:
 - That the search finds a layout whenever there is one, unless it gives up first. It's compared with
-  trying everything, on small walls.
+  trying everything, on small walls. That you're told when it gave up.
+- That swapping `--columns` and `--rows` never decides whether your molds get a layout or the plain
+  mold, and that empty margins never change your tiles.
 - That without `--use` a design is always found, and is any good. With the default tries it has few
   repeats, isn't short of edges unless the wall is tiny, and isn't plain if you choose an edge and
   have two molds and two tiles that touch. If even plain tiles failed, the program would stop with a
   panic and write no sheet.
-- That the molds suit the whole shape, so that a notch, a lone tile or a strip doesn't dull the rest.
+- That the molds suit the whole shape, so that a notch, a lone tile or a strip doesn't dull the rest,
+  a pair of tiles that sticks out costs no edge, and a long, thin wall has few repeats.
 - That the command line is read, and the sheet and the messages are written, as described.
 - That each edge is painted alike on all 165 possible molds, so that curves meet at every joint, and
   that a mold that's named another way up has the same picture, turned.
