@@ -1,5 +1,4 @@
 // Plain versions of the rules, written from SPEC.md, and ways to write tiles and to read pictures.
-import arrays
 import html
 import random
 import ./design { Design }
@@ -77,7 +76,7 @@ pub fn drawn_with_and_without_margins(seed: Int) -> (Grid, Grid) {
   rows = rng.between(3, 30)
   sockets = List.filled_by(seed % 3, _ => rng.below(columns * rows))
   grid = Grid.cut(columns, rows, cell => sockets.has(cell))
-  (grid, with_margins(grid, arrays.map([2, 3, 4, 30], widest => rng.below(widest))))
+  (grid, with_margins(grid, [rng.below(2), rng.below(3), rng.below(4), rng.below(30)]))
 }
 
 // Lays the cells in order. A dash stands for an opening.
