@@ -14,6 +14,11 @@ available. Another `--seed` gives another design, and more `--tries` give more l
 `--help` lists the options. A kitchen wall takes about a second. A million tiles took some 15 seconds
 and 800 MB, or over a minute with openings scattered all through them.
 
+Each side of the wall may be 1 to 1,000,000 tiles. `--out` replaces a file that's already there, but a
+command that's refused writes nothing. A line that sums up the design goes to standard error. With very
+few molds or tiles, an edge that you chose may not be on the wall. You still get the sheet and exit
+code 0, and a warning names that edge.
+
 ## Windows, cabinets and sockets
 Draw the wall in a text file, with one line for each row, top first. `#` is a tile and `.` is an
 opening:
@@ -49,6 +54,7 @@ No set is selected then, and your edge types are those on your molds, so don't g
   the molds' numbers may differ from your first sheet's.
 - If the search gives up on the wall as it stands, it's laid on its side and turned back. So swapping
   `--columns` and `--rows` never decides whether there's a layout, or whether the plain mold is added.
+  It may change how many molds the wall uses, and so whether it's within `--molds`.
 - If your molds complete no layout, the wall is laid again with the plain mold as well, and standard
   error says `added the plain mold`. If there's still no layout, it says so and exits with 1.
 - The search has a limit: a try gives up after 200 dead ends, and one more for every two tiles. So it
@@ -56,13 +62,14 @@ No set is selected then, and your edge types are those on your molds, so don't g
   finds none, though plain tiles would fill it. If that's why the plain mold is added or there's no
   layout, the message says `gave up`, and more `--tries` or another `--seed` may help. If it doesn't
   say so, your molds can't lay that wall by themselves.
-- `--molds` still applies, and is 8 by default. If the added plain mold takes the wall over that, each
+- `--molds` still applies, is 8 by default, and counts only the molds that the wall uses. If a wall
+  that's over it has a tile from the added plain mold, even if your own molds are over it too, each
   of yours is left out in turn, as if you'd named the rest and then the plain mold. Of those walls that
   are within the limit and aren't all plain, you get the one that lacks the fewest of your edges, and
   then has the fewest repeats. On a tie, the mold that you gave later goes. Standard error says
   `left out` and that mold's words. It takes as long as laying the wall once more for each mold.
-- If there's no such wall, or your own molds take too many, it says how many the wall takes and exits
-  with 1. Raise `--molds` to get that wall.
+- If there's no such wall, or no tile is from an added plain mold, it says how many molds the wall takes
+  and exits with 1. Raise `--molds` to get that wall.
 
 ## How it works
 1. It selects molds by laying samples of the wall, changing one mold at a time. It looks for a set
@@ -143,7 +150,8 @@ sheet's text is written. These rest on tests:
   have two molds and two tiles that touch. If even plain tiles failed, the program would stop with a
   panic and write no sheet.
 - That the molds suit the whole shape, so that a notch, a lone tile or a strip doesn't dull the rest,
-  a pair of tiles that sticks out costs no edge, and a long, thin wall has few repeats.
+  tiles that stick out cost no edge just by making the outline odd, and a long, thin wall has few
+  repeats.
 - That the command line is read, and the sheet and the messages are written, as described.
 - That each edge is painted alike on all 165 possible molds, so that curves meet at every joint, and
   that a mold that's named another way up has the same picture, turned.
