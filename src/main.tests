@@ -14,7 +14,19 @@ test "with no options, it prints eight molds of stems and stripes on a wall of 1
   stdout = expected_sheet(brief, 24, 1)
   stderr = "12 by 8 tiles from 8 molds. "
     + "Repeated two-by-two patches: 0 of 77, the fewest in 24 completed layouts.\n"
-  with_tool(() => { expect run_command("") == CommandResult { stdout, stderr } })
+  with_tool(() => {
+    expect run_command("") == CommandResult { stdout, stderr }
+    expect report_for("") == stderr and read_file("wall.svg") == stdout
+  })
+}
+
+test "blank edges alone give a plain wall, where every patch but the first is a repeat"
+    with scenarios {
+  with_tool(() => {
+    expect report_for("blank -c 50 -r 30 --tries 3")
+      == "50 by 30 tiles from 1 mold. "
+        + "Repeated two-by-two patches: 1,420 of 1,421, the fewest in 3 completed layouts.\n"
+  })
 }
 
 test "each option reaches the design, and --out saves it" with scenarios {
@@ -39,6 +51,7 @@ test "it says when a chosen edge isn't on the wall" with scenarios {
     expect ran.exit_code == 0
     expect ran.stderr.lines()[1..]
       == ["tiles: the wall has no stem. More molds or a larger wall may make room."]
+    expect report_for("ribbon --molds 1 -c 3 -r 3").contains("the wall has no ribbon")
   })
 }
 
@@ -137,6 +150,20 @@ test "a faulty or missing drawing prints no sheet, and leaves --out as it was" w
   })
 }
 
+test "a stray character in the drawing is pointed out, unless --out is the drawing" with scenarios {
+  with_tool(() => {
+    write_file("wall.txt", "####\n## #\n###\n")
+    expect_failure("--shape wall.txt", CommandResult {
+      exit_code: 2,
+      stderr: "tiles: --shape: line 2 has a character that isn't # or . in column 3\n",
+    })
+
+    expect run_command("--shape wall.txt --out wall.txt")
+      == refusal("--out is the same file as --shape, and would replace your drawing")
+    expect read_file("wall.txt") == "####\n## #\n###\n"
+  })
+}
+
 test "--out may not be the drawing" with scenarios {
   with_tool(() => {
     write_file("k.txt", "##.#\n##..\n")
@@ -231,6 +258,14 @@ test "--molds still limits a wall from her molds" with scenarios {
         stderr: "tiles: the wall takes 2 molds, but --molds allows 1\n",
       },
     )
+
+    expect_failure(
+      "--use beads,blank,blank,blank --use beads,blank,beads,blank -c 1 -r 5 --molds 1",
+      CommandResult {
+        exit_code: 1,
+        stderr: "tiles: the wall takes 2 molds, but --molds allows 1\n",
+      },
+    )
   })
 }
 
@@ -298,6 +333,13 @@ test "she's warned of an edge that goes with the mold that's left out" with scen
   })
 }
 
+test "a mold is left out even if her own are over --molds without the plain one" with scenarios {
+  with_tool(() => {
+    options = "{use_options(tiles_of("s... s.d. d..."))} --molds 2"
+    expect report_on("###.#\n", options).contains("left out stripe,blank,blank,blank")
+  })
+}
+
 // Plain tiles alone would fill this wall, but each try gives up before it gets back to them.
 test "it's an error if there's no layout even with the plain mold" with scenarios {
   with_tool(() => {
@@ -326,6 +368,9 @@ test "she's told if the search gave up, and what to try" with scenarios {
     // Dashes can't fill an odd wall, but it would take too long to try everything.
     notice = report_for("--use stem,blank,blank,blank -c 15 -r 15").lines()[1]
     expect notice.contains("added the plain mold") and says_it_gave_up(notice)
+    expect report_for("--use ribbon,blank,blank,blank -c 17 -r 15").lines()[1]
+      == "tiles: added the plain mold, since yours completed no layout. "
+        + "The search gave up, so try more --tries or another --seed."
     expect report_for("--use stem,blank,blank,blank -c 3 -r 3").lines()[1]
       == "tiles: added the plain mold, since yours completed no layout"
   })
