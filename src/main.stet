@@ -2,6 +2,7 @@ import cli
 import io
 import ./design
 import ./drawing
+import ./mold_names
 import ./selection { Brief, Count }
 import ./sheet
 import ./shelf
@@ -64,16 +65,18 @@ fn Options.would_replace_drawing(self) -> Bool {
 }
 
 fn Options.own_molds(self) -> List<Tile> {
-  claim if succeeds { shelf.are_named_by(result, @use.map(name => name.text())) }
+  claim if succeeds {
+    mold_names.are_named_by(result, @use.map(name => name.text()))
+  }
 
-  shelf.molds_named(@use.map(name => name.text()))
+  mold_names.parse(@use.map(name => name.text()))
 }
 
 fn Options.brief(self, own_molds: [Tile]) -> Brief {
   Brief {
     grid: @grid(),
     edges: if not own_molds.is_empty() {
-      shelf.edges_on(own_molds)
+      tile.edges_on(own_molds)
     } else if @edges.is_empty() {
       [:stem, :stripe]
     } else {
@@ -103,7 +106,7 @@ fn main() -> u8 {
         and Options.own_molds(given) returned molds
         and Options.grid(given) returned asked.grid
         and asked.mold_limit == given.molds
-        and asked.edges == shelf.edges_on(molds)
+        and asked.edges == tile.edges_on(molds)
         and tries == given.tries
         and seed == given.seed
     }

@@ -3,7 +3,7 @@ import random
 import ./design { Design }
 import ./layout { Setback }
 import ./selection { Brief, Count }
-import ./tile { Edge, Tile }
+import ./tile { Tile }
 
 const advice: LogLine = "The search gave up, so try more --tries or another --seed."
 
@@ -17,8 +17,6 @@ pub fn Addition.notice(self) -> Text {
   added = "tiles: added the plain mold, since yours completed no layout"
   if @cause is :gave_up { "{added}. {advice}" } else { added }
 }
-
-pub data BadName { name: Text }
 
 pub type Refusal =
   | no_layout
@@ -37,42 +35,6 @@ pub Refusal is Shown {
       }
     }
   }
-}
-
-// The molds that these names stand for, each the way up that it was first given.
-pub fn molds_named(names: [Text]) -> List<Tile> {
-  claim succeeds == every name in names { tile.from_words(name) is not none }
-  claim if succeeds { tile.are_distinct(result) and are_named_by(result, names) }
-
-  var molds = List<Tile>()
-  for index, name in names {
-    invariant tile.are_distinct(molds) and are_named_by(molds, names[..index])
-
-    mold = tile.from_words(name) else fail BadName { name }
-    tile.add_mold(edit molds, mold)
-  }
-
-  molds
-}
-
-// Whether each of the molds is named just as it stands, and each name is a turn of one of them.
-pub spec fn are_named_by(molds: [Tile], names: [Text]) -> Bool {
-  every mold in molds {
-    any name in names { tile.from_words(name) == mold }
-  }
-    and every name in names {
-      tile.from_words(name) is some(named) and any mold in molds { mold.casts(named) }
-    }
-}
-
-// The edge types that are on these molds.
-pub fn edges_on(molds: [Tile]) -> List<Edge> {
-  claim every edge: Edge {
-    result.has(edge)
-      == any mold in molds { [mold.top, mold.right, mold.bottom, mold.left].has(edge) }
-  }
-
-  Edge.all.filter(edge => molds.any(mold => mold.count_of(edge) > 0))
 }
 
 // Lays the wall with her molds, and the plain mold if it's needed, within her limit.
@@ -214,10 +176,8 @@ fn best_with_one_left_out(brief: Brief, molds: [Tile], tries: Count, seed: Int) 
   var best: (Tile, Design)? = none
   for left_out in molds {
     offered = with_plain_for(left_out, molds)
-    made = from_seed(Brief { ..brief, edges: edges_on(offered) }, offered, tries, seed) catch _ {
-      continue
-    }
-
+    as_if_named = Brief { ..brief, edges: tile.edges_on(offered) }
+    made = from_seed(as_if_named, offered, tries, seed) catch _ { continue }
     if made.castings.size > brief.mold_limit { continue }
     if made.wall.tiles().all(laid => laid == tile.plain) { continue }
 

@@ -2,35 +2,12 @@ import ./design { Casting }
 import ./helpers {
   drawn_molds, drawn_with_and_without_margins, expect_rules, grid_of, slow_repeats, tiles_of,
 }
+import ./mold_names
 import ./tile { Side }
 import ./wall { Grid }
 
-test "a mold that's given again, even turned, counts once, the way up that it came first" {
-  names: List<Text> = [
-    "blank,stem,stem,blank",
-    "ribbon,blank,blank,blank",
-    "stem,stem,blank,blank",
-    "blank,stem,stem,blank",
-  ]
-  expect molds_named(names) == tiles_of(".ss. r...")
-}
-
-test "a mirror image is another mold, unless a turn gives it too" {
-  expect molds_named(["stem,stripe,blank,blank", "stem,blank,blank,stripe"])
-    == tiles_of("sd.. s..d")
-  expect molds_named(["stem,stem,blank,blank", "stem,blank,blank,stem"]) == tiles_of("ss..")
-}
-
-test "the first bad name is reported" {
-  expect molds_named(["stem,stem,stem,stem", "stem", "vine"]) fails BadName { name: "stem" }
-}
-
-test "her edges are those on any side of her molds" {
-  expect edges_on(tiles_of("...r .o..")) == [:blank, :beads, :ribbon]
-}
-
 fn brief_for(grid: Grid, molds: [Tile], mold_limit: Count = 8) -> Brief {
-  Brief { grid, edges: edges_on(molds), mold_limit }
+  Brief { grid, edges: tile.edges_on(molds), mold_limit }
 }
 
 test "her molds are listed from the most used, as she gave them, and without the unused" {
@@ -83,7 +60,8 @@ test "any molds on any small shape give a wall of just those, or the plain one a
   set_time_limit(120s)
 
   // Few molds fill a wall by themselves, but dashes often do.
-  molds = molds_named((given + tiles_of(each("", "s...", "s... s.s."))).map(mold => mold.words()))
+  named = given + tiles_of(each("", "s...", "s... s.s."))
+  molds = mold_names.parse(named.map(mold => mold.words()))
   brief = brief_for(Grid.cut(columns, rows, cell => openings[cell]), molds, 25)
   Outcome { made, added_plain } = lay(brief, molds, 24, seed)
   expect_rules(brief, made)

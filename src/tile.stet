@@ -137,3 +137,13 @@ pub fn possible_molds(chosen: [Edge]) -> List<Tile> {
 
   molds
 }
+
+// The edge types that are on these molds.
+pub fn edges_on(molds: [Tile]) -> List<Edge> {
+  claim every edge: Edge {
+    result.has(edge)
+      == any mold in molds { [mold.top, mold.right, mold.bottom, mold.left].has(edge) }
+  }
+
+  Edge.all.filter(edge => molds.any(mold => mold.count_of(edge) > 0))
+}

@@ -1,3 +1,5 @@
+import ./helpers { tiles_of }
+
 const bend = Tile { ..plain, top: :stem, right: :stem }
 
 test "a quarter turn is clockwise" {
@@ -59,4 +61,8 @@ test "each possible mold is listed with its head on top" {
 test "any tile has exactly one possible mold" (tile: Tile) {
   molds = possible_molds([tile.top, tile.right, tile.bottom, tile.left])
   expect molds.count(mold => mold.turns().has(tile)) == 1
+}
+
+test "her edges are those on any side of her molds" {
+  expect edges_on(tiles_of("...r .o..")) == [:blank, :beads, :ribbon]
 }
