@@ -11,26 +11,25 @@ pub data Outcome { made: Design, added_plain: Addition? }
 
 // The plain mold was added, because hers met with `cause` by themselves. One of them may have been
 // left out to make room for it.
-pub data Addition { cause: Setback, left_out: Tile? = none }
+pub data Addition { cause: Setback, left_out: Tile? }
 
 pub fn Addition.notice(self) -> Text {
   added = "tiles: added the plain mold, since yours completed no layout"
   if @cause is :gave_up { "{added}. {advice}" } else { added }
 }
 
-pub type Refusal =
-  | no_layout
-  | too_many(needed: Int, allowed: Int)
-  | too_many_with_plain(needed: Int, allowed: Int, cause: Setback)
+// `plain_cause` is why the plain mold was added, if it was and is among those that are needed.
+pub type Refusal = no_layout | too_many(needed: Int, allowed: Int, plain_cause: Setback?)
 
 pub Refusal is Shown {
   fn text(self) -> LogLine {
     match self {
       // Plain tiles fill any wall, so this can only be the search's doing.
       :no_layout => "your molds completed no layout, even with the plain mold. {advice}"
-      :too_many(needed, allowed) => "the wall takes {needed} molds, but --molds allows {allowed}"
-      :too_many_with_plain(needed, allowed, cause) => {
-        line: LogLine = "{Refusal.too_many(needed, allowed)}, counting the plain mold"
+      :too_many(needed, allowed, plain_cause) => {
+        over: LogLine = "the wall takes {needed} molds, but --molds allows {allowed}"
+        cause = plain_cause else return over
+        line: LogLine = "{over}, counting the plain mold"
         if cause is :gave_up { "{line}. {advice}" } else { line }
       }
     }
@@ -55,13 +54,18 @@ pub fn lay(brief: Brief, molds: [Tile], tries: Count, seed: Int) -> Outcome {
     }
   }
 
-  claim before without_limit(asked, offered, allowed_tries) {
+  claim before with_plain_if_needed(asked, offered, allowed_tries) {
     asked == brief and offered == molds and allowed_tries == tries
   }
 
   // A wall that's within her limit is the one that she gets.
-  claim without_limit.calls.size == 1 and every without_limit returned first {
-    if first.made.castings.size <= brief.mold_limit { succeeds and result == first }
+  claim with_plain_if_needed.calls.size == 1 and every with_plain_if_needed returned first {
+    if first.made.castings.size <= brief.mold_limit {
+      succeeds
+        and result.made == first.made
+        and result.added_plain?.cause == first.plain_cause
+        and result.added_plain?.left_out is none
+    }
   }
 
   // If the plain mold takes it over, she's refused only if leaving out one of hers doesn't help.
@@ -69,9 +73,9 @@ pub fn lay(brief: Brief, molds: [Tile], tries: Count, seed: Int) -> Outcome {
     asked == brief and offered == molds and allowed_tries == tries
   }
 
-  claim after without_limit returned first {
+  claim after with_plain_if_needed returned first {
     if first.made.castings.size > brief.mold_limit {
-      if first.added_plain is not none
+      if first.plain_cause is not none
           and first.made.castings.any(casting => casting.mold == tile.plain) {
         if succeeds {
           any best_with_one_left_out returned some((_, made)) { made == result.made }
@@ -84,58 +88,64 @@ pub fn lay(brief: Brief, molds: [Tile], tries: Count, seed: Int) -> Outcome {
     }
   }
 
-  first = without_limit(brief, molds, tries, seed) catch _ { fail Refusal.no_layout }
+  Draft { made, plain_cause } = with_plain_if_needed(brief, molds, tries, seed) catch _ {
+    fail Refusal.no_layout
+  }
 
   // Only the molds that the wall uses count against her limit.
-  needed = first.made.castings.size
+  needed = made.castings.size
   if needed <= brief.mold_limit {
-    spec offered = if first.added_plain is none { molds } else { molds + [tile.plain] }
-    proof design.own_molds_keep_the_rules(first.made, brief, offered)
-    return first
+    spec offered = if plain_cause is none { molds } else { molds + [tile.plain] }
+    proof design.own_molds_keep_the_rules(made, brief, offered)
+    added_plain = plain_cause.map(cause => Addition { cause, left_out: none })
+    return Outcome { made, added_plain }
   }
 
-  uses_plain = first.made.castings.any(casting => casting.mold == tile.plain)
-  if uses_plain and first.added_plain is some(addition) {
-    (left_out, made) = best_with_one_left_out(brief, molds, tries, seed)
-      else fail Refusal.too_many_with_plain(needed, brief.mold_limit, addition.cause)
-    return Outcome { made, added_plain: Addition { ..addition, left_out } }
+  uses_plain = made.castings.any(casting => casting.mold == tile.plain)
+  if uses_plain and plain_cause is some(cause) {
+    (left_out, remade) = best_with_one_left_out(brief, molds, tries, seed)
+      else fail Refusal.too_many(needed, brief.mold_limit, cause)
+    return Outcome { made: remade, added_plain: Addition { cause, left_out } }
   }
 
-  fail Refusal.too_many(needed, brief.mold_limit)
+  fail Refusal.too_many(needed, brief.mold_limit, none)
 }
 
+// A wall that may be over her limit, and why the plain mold was added, if it was.
+type Draft { made: Design, plain_cause: Setback? }
+
 // Lays the wall with her molds, or if they complete no layout, with the plain mold as well.
-fn without_limit(brief: Brief, molds: [Tile], tries: Count, seed: Int) -> Outcome {
+fn with_plain_if_needed(brief: Brief, molds: [Tile], tries: Count, seed: Int) -> Draft {
   // Her molds are tried in full by themselves, and with the plain mold only if that came to
   // nothing.
-  claim before from_seed(asked, offered, allowed_tries) {
+  claim before upright_or_on_side(asked, offered, allowed_tries) {
     asked == brief
       and allowed_tries == tries
-      and offered == (if from_seed.calls.size == 0 { molds } else { molds + [tile.plain] })
-      and from_seed never returned _
+      and offered == (if upright_or_on_side.calls.size == 0 { molds } else { molds + [tile.plain] })
+      and upright_or_on_side never returned _
   }
 
   claim if succeeds {
-    from_seed returned result.made
-      and from_seed.calls.size == if result.added_plain is none { 1 } else { 2 }
+    upright_or_on_side returned result.made
+      and upright_or_on_side.calls.size == if result.plain_cause is none { 1 } else { 2 }
   }
 
   // It fails only if there's no layout even with the plain mold.
   claim if fails {
-    from_seed(molds: molds) called
-      and (molds.has(tile.plain) or from_seed.calls.size == 2)
-      and from_seed never returned _
+    upright_or_on_side(molds: molds) called
+      and (molds.has(tile.plain) or upright_or_on_side.calls.size == 2)
+      and upright_or_on_side never returned _
   }
 
-  made = from_seed(brief, molds, tries, seed) catch cause {
+  made = upright_or_on_side(brief, molds, tries, seed) catch cause {
     if molds.has(tile.plain) { fail cause }
-    return Outcome {
-      made: from_seed(brief, molds + [tile.plain], tries, seed),
-      added_plain: Addition { cause },
+    return Draft {
+      made: upright_or_on_side(brief, molds + [tile.plain], tries, seed),
+      plain_cause: cause,
     }
   }
 
-  Outcome { made, added_plain: none }
+  Draft { made, plain_cause: none }
 }
 
 // Leaves out each of her molds in turn, as if she'd named the rest and then the plain mold. Returns
@@ -149,21 +159,21 @@ fn best_with_one_left_out(brief: Brief, molds: [Tile], tries: Count, seed: Int) 
     }
   }
 
-  claim from_seed.calls.size == molds.size
-  claim before from_seed(asked, offered, allowed_tries) {
+  claim upright_or_on_side.calls.size == molds.size
+  claim before upright_or_on_side(asked, offered, allowed_tries) {
     asked.grid == brief.grid
       and allowed_tries == tries
-      and molds.get(from_seed.calls.size) is some(left_out)
+      and molds.get(upright_or_on_side.calls.size) is some(left_out)
       and offered == molds.filter(mold => mold != left_out) + [tile.plain]
   }
 
   // Of those within her limit that aren't all plain, none has more of her edges than the one that
   // she gets, or as many with fewer repeats.
   claim if result is some((_, made)) {
-    from_seed returned made and any laid in made.wall.tiles() { laid != tile.plain }
+    upright_or_on_side returned made and any laid in made.wall.tiles() { laid != tile.plain }
   }
 
-  claim every from_seed returned other {
+  claim every upright_or_on_side returned other {
     if other.castings.size <= brief.mold_limit
         and any laid in other.wall.tiles() { laid != tile.plain } {
       result is some((_, made))
@@ -175,9 +185,9 @@ fn best_with_one_left_out(brief: Brief, molds: [Tile], tries: Count, seed: Int) 
 
   var best: (Tile, Design)? = none
   for left_out in molds {
-    offered = with_plain_for(left_out, molds)
+    offered = plain_in_place_of(left_out, molds)
     as_if_named = Brief { ..brief, edges: tile.edges_on(offered) }
-    made = from_seed(as_if_named, offered, tries, seed) catch _ { continue }
+    made = upright_or_on_side(as_if_named, offered, tries, seed) catch _ { continue }
     if made.castings.size > brief.mold_limit { continue }
     if made.wall.tiles().all(laid => laid == tile.plain) { continue }
 
@@ -190,7 +200,7 @@ fn best_with_one_left_out(brief: Brief, molds: [Tile], tries: Count, seed: Int) 
   best
 }
 
-fn with_plain_for(left_out: Tile, molds: [Tile]) -> List<Tile> {
+fn plain_in_place_of(left_out: Tile, molds: [Tile]) -> List<Tile> {
   proved require tile.are_distinct(molds) and not molds.has(tile.plain)
   claim tile.are_distinct(result)
   claim every mold in result { mold == tile.plain or (molds.has(mold) and mold != left_out) }
@@ -211,7 +221,7 @@ fn flaws(brief: Brief, made: Design) -> (Int, Int) {
 // Lays the wall upright, or if the search gives up on that, on its side. Each laying starts from
 // the seed. So adding the plain mold gives the same wall as naming it, and a wall with its columns
 // and rows swapped gets the same two searches.
-fn from_seed(brief: Brief, molds: [Tile], tries: Count, seed: Int) -> Design {
+fn upright_or_on_side(brief: Brief, molds: [Tile], tries: Count, seed: Int) -> Design {
   claim if succeeds { design.is_made_from(result, brief.grid, molds) }
   claim before design.from_set(asked, stance, offered, allowed_tries) {
     asked == brief

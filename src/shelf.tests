@@ -36,7 +36,7 @@ test "a wall that takes more molds than she allows is refused, but unused ones d
   grid = grid_of("###")
   molds = tiles_of("oooo d.d. d...")
   expect lay(brief_for(grid, molds, 2), molds, 24, 1).made.castings.size == 2
-  expect lay(brief_for(grid, molds, 1), molds, 24, 1) fails :too_many(2, 1)
+  expect lay(brief_for(grid, molds, 1), molds, 24, 1) fails :too_many(2, 1, none)
 }
 
 test "adding the plain mold gives the same wall as naming it" {
@@ -45,7 +45,7 @@ test "adding the plain mold gives the same wall as naming it" {
   named = lay(brief, tiles_of("s... ...."), 24, 1)
   expect named.added_plain is none
   expect lay(brief, molds, 24, 1)
-    == Outcome { made: named.made, added_plain: Addition { cause: :impossible } }
+    == Outcome { made: named.made, added_plain: Addition { cause: :impossible, left_out: none } }
 }
 
 type Short = Int where 1 <= it <= 5
