@@ -2,6 +2,7 @@ import cli
 import io
 import ./design
 import ./drawing
+import ./messages
 import ./mold_names
 import ./selection { Brief, Count }
 import ./sheet
@@ -115,7 +116,7 @@ fn main() -> u8 {
   // If the plain mold was added, she's told.
   claim after shelf.lay returned outcome {
     if result == 0 and outcome.added_plain is some(addition) {
-      io.print_error(addition.notice()) called
+      io.print_error(messages.plain_added(addition)) called
     }
   }
 
@@ -169,7 +170,7 @@ fn main() -> u8 {
     shelf.Outcome { made: design.create(brief, options.tries, options.seed), added_plain: none }
   } else {
     shelf.lay(brief, own_molds, options.tries, options.seed) catch e {
-      return io.report(1, "tiles: {e}")
+      return io.report(1, messages.refused(e))
     }
   }
 
@@ -178,11 +179,7 @@ fn main() -> u8 {
   }
 
   io.print_error(sheet.summary(made))
-  if added_plain is some(addition) { io.print_error(addition.notice()) }
-  if added_plain?.left_out is some(mold) {
-    io.print_error("tiles: left out {mold.words()}, to keep within --molds")
-  }
-
+  if added_plain is some(addition) { io.print_error(messages.plain_added(addition)) }
   for edge in brief.missing_from(made.wall) {
     io.print_error("tiles: the wall has no {edge.name}. More molds or a larger wall may make room.")
   }

@@ -5,36 +5,14 @@ import ./layout { Setback }
 import ./selection { Brief, Count }
 import ./tile { Tile }
 
-const advice: LogLine = "The search gave up, so try more --tries or another --seed."
-
 pub data Outcome { made: Design, added_plain: Addition? }
 
 // The plain mold was added, because hers met with `cause` by themselves. One of them may have been
 // left out to make room for it.
 pub data Addition { cause: Setback, left_out: Tile? }
 
-pub fn Addition.notice(self) -> Text {
-  added = "tiles: added the plain mold, since yours completed no layout"
-  if @cause is :gave_up { "{added}. {advice}" } else { added }
-}
-
 // `plain_cause` is why the plain mold was added, if it was and is among those that are needed.
 pub type Refusal = no_layout | too_many(needed: Int, allowed: Int, plain_cause: Setback?)
-
-pub Refusal is Shown {
-  fn text(self) -> LogLine {
-    match self {
-      // Plain tiles fill any wall, so this can only be the search's doing.
-      :no_layout => "your molds completed no layout, even with the plain mold. {advice}"
-      :too_many(needed, allowed, plain_cause) => {
-        over: LogLine = "the wall takes {needed} molds, but --molds allows {allowed}"
-        cause = plain_cause else return over
-        line: LogLine = "{over}, counting the plain mold"
-        if cause is :gave_up { "{line}. {advice}" } else { line }
-      }
-    }
-  }
-}
 
 // Lays the wall with her molds, and the plain mold if it's needed, within her limit.
 pub fn lay(brief: Brief, molds: [Tile], tries: Count, seed: Int) -> Outcome {

@@ -2,6 +2,7 @@ import ./design { Casting }
 import ./helpers {
   drawn_molds, drawn_with_and_without_margins, expect_rules, grid_of, slow_repeats, tiles_of,
 }
+import ./messages
 import ./mold_names
 import ./tile { Side }
 import ./wall { Grid }
@@ -118,9 +119,12 @@ test "if the plain mold is one too many, she gets the best wall that she could f
 // How laying a wall ends, apart from the wall itself, which has to keep the rules.
 fn verdict(grid: Grid, molds: [Tile], tries: Count, seed: Int) -> Text {
   brief = brief_for(grid, molds)
-  Outcome { made, added_plain } = lay(brief, molds, tries, seed) catch e { return "{e}" }
+  Outcome { made, added_plain } = lay(brief, molds, tries, seed) catch e {
+    return "{messages.refused(e)}"
+  }
+
   expect_rules(brief, made)
-  if added_plain is some(addition) { addition.notice() } else { "laid" }
+  if added_plain is some(addition) { messages.plain_added(addition) } else { "laid" }
 }
 
 test "swapping columns and rows never decides if there's a layout, or the plain mold" {
