@@ -1,7 +1,8 @@
 // Turns a brief into a finished wall and the quantities to cast.
 import random { Rng }
+import ./brief { Brief, Count }
 import ./layout { Setback, Stance, is_laid_from }
-import ./selection { Brief, Count }
+import ./selection
 import ./tile { Tile }
 import ./wall { Grid, Wall }
 
@@ -190,7 +191,7 @@ fn least_repetitive(brief: Brief, walls: [Wall]) -> Wall? {
   }
 
   fewest = try walls.map(wall => wall.repeats()).min()
-  walls.filter(wall => wall.repeats() == fewest).max_by(wall => selection.appeal(brief, wall))
+  walls.filter(wall => wall.repeats() == fewest).max_by(wall => brief.appeal(wall))
 }
 
 // The molds that a wall's tiles use, with the number that each casts.

@@ -252,7 +252,7 @@ test "fewer repeats beat more appeal, and appeal settles a tie" {
   loop_with_repeat = wall_of(brief.grid, ".ss. .s.s .s.s .s.s ..ss  ss.. .s.s .s.s .s.s s..s")
   dashes = wall_of(brief.grid, ".s.. ...s ..s. ..s. ....  .s.. ...s s... s... ....")
   loop_and_dash = wall_of(brief.grid, ".ss. .s.s .s.s ..ss ..s.  ss.. .s.s .s.s s..s s...")
-  expect selection.appeal(brief, loop_with_repeat) > selection.appeal(brief, dashes)
+  expect brief.appeal(loop_with_repeat) > brief.appeal(dashes)
   expect least_repetitive(brief, [loop_with_repeat, dashes]) == dashes
   expect least_repetitive(brief, [dashes, loop_and_dash, loop_with_repeat]) == loop_and_dash
   expect least_repetitive(brief, []) is none

@@ -1,8 +1,8 @@
 // Plain versions of the rules, written from SPEC.md, and ways to write tiles and to read pictures.
 import html
 import random
+import ./brief { Brief }
 import ./design { Design }
-import ./selection { Brief }
 import ./tile { Edge, Tile }
 import ./wall { Grid, Span, Wall }
 

@@ -1,10 +1,10 @@
 import cli
 import io
+import ./brief { Brief, Count }
 import ./design
 import ./drawing
 import ./messages
 import ./mold_names
-import ./selection { Brief, Count }
 import ./sheet
 import ./shelf
 import ./tile { Edge, Tile }

@@ -1,9 +1,10 @@
-import ./helpers { grid_where, wall_of }
-
-const square = Brief { grid: Grid { columns: 2, rows: 2 }, edges: [:stem, :stripe], mold_limit: 8 }
+import ./helpers { grid_where }
+import ./tile { Edge }
+import ./wall { Grid }
 
 test "every listed set is affordable and has only the chosen edges" {
-  brief = Brief { ..square, grid: Grid { columns: 4, rows: 3 }, mold_limit: each(1, 2, 8, 1000) }
+  grid = Grid { columns: 4, rows: 3 }
+  brief = Brief { grid, edges: [:stem, :stripe], mold_limit: each(1, 2, 8, 1000) }
   var rng = random.new(1)
   sets = shortlist(brief, edit rng)
   expect sets.size > 2 and sets[sets.size - 1] == [tile.plain]
@@ -14,7 +15,7 @@ test "every listed set is affordable and has only the chosen edges" {
 }
 
 test "the first set fills the wall and shows each chosen edge" {
-  brief = Brief { ..square, grid: Grid { columns: 7, rows: 5 } }
+  brief = Brief { grid: Grid { columns: 7, rows: 5 }, edges: [:stem, :stripe], mold_limit: 8 }
   var rng = random.new(1)
   molds = shortlist(brief, edit rng)[0]
   laid = layout.lay(brief.grid, molds, 10_000, edit rng)
@@ -25,7 +26,7 @@ test "the first set suits a lone tile or a strip that's far from where it was sc
   set_time_limit(120s)
   length = each(1, 19)
   grid = grid_where(42, 22, (x, y) => (x < 40 and y < 20) or (y == 21 and x >= 42 - length))
-  brief = Brief { ..square, grid, mold_limit: each(4, 8) }
+  brief = Brief { grid, edges: [:stem, :stripe], mold_limit: each(4, 8) }
   var rng = random.new(1)
   molds = shortlist(brief, edit rng)[0]
   laid = layout.lay(grid, molds, 10_000, edit rng)
@@ -38,23 +39,4 @@ test "the reserve lays a wide wall without a dead end, and shows an edge for eac
   var rng = random.new(1)
   laid = layout.lay(grid, reserve(brief), 0, edit rng)
   expect brief.missing_from(laid.wall).size == max(5 - brief.mold_limit, 0)
-}
-
-test "a wall with every chosen edge is preferred, and then one without loose ends" {
-  ring = wall_of(square.grid, ".ss. ..ss ss.. s..s")
-  dashes = wall_of(square.grid, ".s.. ...s .d.. ...d")
-  expect square.missing_from(ring) == [:stripe]
-  expect appeal(square, dashes) > appeal(square, ring)
-
-  // Both of these have six joints of stem, and no small ring.
-  stems_only = Brief { ..square, grid: Grid { columns: 4, rows: 2 }, edges: [:stem] }
-  circuit = wall_of(stems_only.grid, ".ss. .s.s ..ss ....  ss.. .s.s s..s ....")
-  hook = wall_of(stems_only.grid, ".ss. .s.s .s.s ...s  ss.. .s.s ...s ....")
-  expect appeal(stems_only, circuit) > appeal(stems_only, hook)
-}
-
-test "a small ring is one type of edge on all four joints of a patch" {
-  expect is_ring(wall_of(square.grid, ".ss. ..ss ss.. s..s").patches()[0])
-  expect not is_ring(wall_of(square.grid, ".ss. ..ds ss.. d..s").patches()[0])
-  expect not is_ring([tile.plain; 4])
 }

@@ -1,6 +1,6 @@
 import html
+import ./brief { Brief }
 import ./helpers { attribute, grid_of, tags, tiles_of, wall_of }
-import ./selection { Brief }
 
 fn small_design() -> Design {
   laid = wall_of(Grid { columns: 3, rows: 2 }, ".ss. ..ss ....  ss.. s..s ....")

@@ -1,8 +1,8 @@
 // Lays a wall from molds that she already has, in place of selecting a set.
 import random
+import ./brief { Brief, Count }
 import ./design { Design }
 import ./layout { Setback }
-import ./selection { Brief, Count }
 import ./tile { Tile }
 
 pub data Outcome { made: Design, added_plain: Addition? }
