@@ -1,91 +1,14 @@
 import cli
 import io
-import ./brief { Brief, Count }
-import ./design
+import ./brief { Brief }
+import ./design { Design }
 import ./drawing
 import ./messages
-import ./mold_names
+import ./mold_names { BadName }
+import ./options { Options, OutIsDrawing }
 import ./sheet
-import ./shelf
-import ./tile { Edge, Tile }
-import ./wall { Grid, Span }
-
-// Designs a few edge-matched tiles, lays a wall with them, and writes an SVG of both.
-// For a wall with openings, draw it in a text file and pass that to --shape. Write one line for
-// each row, top first and all of one length, with # for a tile and . for an opening.
-// To lay the wall from molds that you already have, give --use once for each, with its edges as
-// they're printed under it on a sheet: top, right, bottom, left, as in stem,stripe,blank,blank.
-// If your molds complete no layout, the plain mold is added. --molds still limits the wall, so
-// one of yours may be left out to make room for it.
-data Options {
-  edges: List<Edge>,  // the edge types to use beside blank (stem and stripe, if there are none)
-  use: List<cli.AnyText>,  // a mold that you have, in place of EDGE
-  molds: Count = 8,  // the most molds that you can afford
-  columns: Span?,  // the wall's width in tiles, 12 by default
-  rows: Span?,  // the wall's height in tiles, 8 by default
-  shape: cli.File?,  // a drawing of the wall, in place of --columns and --rows
-  tries: Count = 24,  // how many times to try laying the wall
-  seed: Int = 1,  // another number gives another design
-  out: cli.File?,  // where to save the SVG, in place of printing it
-}
-  where shape is none or (columns is none and rows is none),
-    "--shape can't be used with --columns or --rows",
-    use.is_empty() or edges.is_empty(), "--use can't be used with EDGE"
-
-Options is cli.Cli {
-  edges as "EDGE",
-  use as "--use EDGES",
-  molds as "-m --molds",
-  columns as "-c --columns",
-  rows as "-r --rows",
-  shape as "--shape FILE",
-  tries as "-t --tries",
-  seed as "-s --seed",
-  out as "-o --out"
-}
-
-fn Options.grid(self) -> Grid {
-  claim if succeeds {
-    if @shape is some(file) {
-      any io.read(path, _) returned contents {
-        path == file.path() and drawing.parse(contents) returned result
-      }
-    } else {
-      result == Grid { columns: @columns else 12, rows: @rows else 8 }
-    }
-  }
-
-  file = @shape else return Grid { columns: @columns else 12, rows: @rows else 8 }
-  drawing.parse(io.read(file.path()))
-}
-
-fn Options.would_replace_drawing(self) -> Bool {
-  file = @shape else return false
-  out = @out else return false
-  io.is_same_file(file.path(), out.path())
-}
-
-fn Options.own_molds(self) -> List<Tile> {
-  claim if succeeds {
-    mold_names.are_named_by(result, @use.map(name => name.text()))
-  }
-
-  mold_names.parse(@use.map(name => name.text()))
-}
-
-fn Options.brief(self, own_molds: [Tile]) -> Brief {
-  Brief {
-    grid: @grid(),
-    edges: if not own_molds.is_empty() {
-      tile.edges_on(own_molds)
-    } else if @edges.is_empty() {
-      [:stem, :stripe]
-    } else {
-      @edges
-    },
-    mold_limit: @molds,
-  }
-}
+import ./shelf { Addition, Refusal }
+import ./tile
 
 fn main() -> u8 {
   // The limits that the design is proved to keep are the ones on the command line.
@@ -141,48 +64,43 @@ fn main() -> u8 {
   claim never uses files except [files.read, io.save_or_print]
 
   options = cli.read<Options>("tiles") catch e { return cli.report(e) }
-  own_molds = options.own_molds() catch e {
-    return io.report(
-      2,
-      "tiles: --use: {quoted_line(e.name)} isn't four edge types with commas between them (see --help)",
-    )
-  }
-
-  would_replace_drawing = options.would_replace_drawing() catch e {
-    return io.report(1, "tiles: {e}")
-  }
-
-  if would_replace_drawing {
-    return io.report(
-      2,
-      "tiles: --out is the same file as --shape, and would replace your drawing (see --help)",
-    )
-  }
-
-  brief = options.brief(own_molds) catch e {
+  run(options) catch e {
     return match e {
-      io.Error(reason) => io.report(1, "tiles: {reason}")
-      drawing.Fault(fault) => io.report(2, "tiles: --shape: {fault}")
+      BadName(bad) => io.report(2, messages.bad_name(bad.name))
+      OutIsDrawing(_) => io.report(2, messages.out_is_drawing)
+      drawing.Fault(fault) => io.report(2, messages.bad_drawing(fault))
+      Refusal(refusal) => io.report(1, messages.refused(refusal))
+      io.Error(error) => io.report(1, messages.file_error(error))
     }
-  }
-
-  shelf.Outcome { made, added_plain } = if own_molds.is_empty() {
-    shelf.Outcome { made: design.create(brief, options.tries, options.seed), added_plain: none }
-  } else {
-    shelf.lay(brief, own_molds, options.tries, options.seed) catch e {
-      return io.report(1, messages.refused(e))
-    }
-  }
-
-  io.save_or_print(options.out?.path(), add => add(sheet.svg(made))) catch e {
-    return io.report(1, "tiles: {e}")
-  }
-
-  io.print_error(sheet.summary(made))
-  if added_plain is some(addition) { io.print_error(messages.plain_added(addition)) }
-  for edge in brief.missing_from(made.wall) {
-    io.print_error("tiles: the wall has no {edge.name}. More molds or a larger wall may make room.")
   }
 
   0
+}
+
+fn run(options: Options) {
+  // She's only told of the first fault, so the order of these matters.
+  own_molds = options.own_molds()
+  options.protect_drawing()
+  brief = options.brief(own_molds)
+
+  if own_molds.is_empty() {
+    made = design.create(brief, options.tries, options.seed)
+    write_sheet(made, options.out)
+    describe(brief, made)
+  } else {
+    outcome = shelf.lay(brief, own_molds, options.tries, options.seed)
+    write_sheet(outcome.made, options.out)
+    describe(brief, outcome.made, outcome.added_plain)
+  }
+}
+
+// The sheet is printed if there's no file for it.
+fn write_sheet(made: Design, out: cli.File?) {
+  io.save_or_print(out?.path(), add => add(sheet.svg(made)))
+}
+
+fn describe(brief: Brief, made: Design, added_plain: Addition? = none) {
+  io.print_error(sheet.summary(made))
+  if added_plain is some(addition) { io.print_error(messages.plain_added(addition)) }
+  for edge in brief.missing_from(made.wall) { io.print_error(messages.missing_edge(edge)) }
 }

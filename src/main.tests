@@ -1,6 +1,9 @@
 // These tests run the real main on a simulated machine.
 import server/scenarios { CommandResult, read_file, run_command, write_file }
+import ./brief { Count }
 import ./helpers { drawn_molds, kitchen, tiles_of }
+import ./tile { Tile }
+import ./wall { Grid }
 
 fn with_tool(scene: fn()) { scenarios.run(main, autostart: false, scene) }
 
