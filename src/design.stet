@@ -79,26 +79,18 @@ fn from_first_workable(brief: Brief, sets: [List<Tile>], tries: Count, edit rng:
     any molds in sets { is_made_from(design, brief.grid, molds) }
   }
 
-  var best: Design? = none, fewest_missing = Int.max_value()
+  var best: Design? = none
   for molds in sets {
-    invariant match best {
-      some(kept) => from_set returned kept
-        and fewest_missing == brief.missing_from(kept.wall).size
-        and not brief.has_enough_edges(kept.wall)
-      none => fewest_missing == Int.max_value()
-    }
-
     invariant every from_set returned other {
-      best is not none and fewest_missing <= brief.missing_from(other.wall).size
+      not brief.has_enough_edges(other.wall)
+        and best is some(kept)
+        and brief.missing_from(kept.wall).size <= brief.missing_from(other.wall).size
     }
 
     design = from_set(brief, :upright, molds, tries, edit rng) catch _ { continue }
     if brief.has_enough_edges(design.wall) { return design }
     missing = brief.missing_from(design.wall).size
-    if missing < fewest_missing {
-      best = design
-      fewest_missing = missing
-    }
+    if best is not some(kept) or missing < brief.missing_from(kept.wall).size { best = design }
   }
 
   best
@@ -141,10 +133,11 @@ pub fn from_set(
   }
 
   layouts = completed_layouts(brief.grid, stance, molds, tries, edit rng)
-  wall = least_repetitive(brief, layouts) else panic("a layout was completed")
+  wall = least_repetitive(brief, layouts)
   Design { wall, castings: castings_for(wall.tiles(), molds), layouts }
 }
 
+// The walls that the tries complete. If there are none, it fails with the reason.
 fn completed_layouts(
   grid: Grid,
   stance: Stance,
@@ -184,14 +177,17 @@ fn completed_layouts(
 }
 
 // The wall with the fewest repeats. Appeal only settles a tie.
-fn least_repetitive(brief: Brief, walls: [Wall]) -> Wall? {
-  claim (result is none) == walls.is_empty()
-  claim if result is some(wall) {
-    walls.has(wall) and every other in walls { wall.repeats() <= other.repeats() }
+fn least_repetitive(brief: Brief, walls: [Wall]) -> Wall {
+  proved require not walls.is_empty()
+  claim walls.has(result) and every other in walls { result.repeats() <= other.repeats() }
+
+  flaws = walls.map(wall => (wall.repeats(), -brief.appeal(wall)))
+  var best = 0
+  for index in 1..walls.size {
+    if flaws[index] < flaws[best] { best = index }
   }
 
-  fewest = try walls.map(wall => wall.repeats()).min()
-  walls.filter(wall => wall.repeats() == fewest).max_by(wall => brief.appeal(wall))
+  walls[best]
 }
 
 // The molds that a wall's tiles use, with the number that each casts.

@@ -255,7 +255,15 @@ test "fewer repeats beat more appeal, and appeal settles a tie" {
   expect brief.appeal(loop_with_repeat) > brief.appeal(dashes)
   expect least_repetitive(brief, [loop_with_repeat, dashes]) == dashes
   expect least_repetitive(brief, [dashes, loop_and_dash, loop_with_repeat]) == loop_and_dash
-  expect least_repetitive(brief, []) is none
+}
+
+test "a set that completes no layout fails with the reason" {
+  var rng = random.new(1)
+  small = Brief { grid: Grid { columns: 3, rows: 3 }, edges: [:stem], mold_limit: 8 }
+  expect from_set(small, :upright, tiles_of("s..."), 2, edit rng) fails :impossible
+
+  large = Brief { ..small, grid: Grid { columns: 15, rows: 15 } }
+  expect from_set(large, :upright, tiles_of("s..."), 2, edit rng) fails :gave_up
 }
 
 test "a mold that the wall doesn't use isn't listed" {
