@@ -1,6 +1,6 @@
 import ./helpers {
-  drawn_with_and_without_margins, expect_rules, grid_of, grid_where, is_sound, kitchen,
-  slow_repeats, tiles_of, wall_of,
+  drawn_with_and_without_margins, expect_rules, grid_of, is_sound, kitchen, slow_repeats, tiles_of,
+  wall_of,
 }
 import ./tile { Edge }
 
@@ -121,7 +121,7 @@ test "eight molds show all four edges on a kitchen wall" {
 test "two tiles beside a wall of 24 by 21 cost no edge" {
   set_time_limit(120s)
   brief = Brief {
-    grid: grid_where(25, 21, (x, y) => x < 24 or y < 2),
+    grid: Grid.tiled(25, 21, (x, y) => x < 24 or y < 2),
     edges: Edge.all,
     mold_limit: 4,
   }
@@ -142,9 +142,9 @@ test "whatever sticks out of a wall, it shows an edge for each mold if dashes ca
   end = first + 2 * rng.between(1, 2)
   side = if rng.chance(0.5) { 0 } else { across }
   grid = if rng.chance(0.5) {
-    grid_where(across + 1, along, (x, y) => x != side or first <= y < end)
+    Grid.tiled(across + 1, along, (x, y) => x != side or first <= y < end)
   } else {
-    grid_where(along, across + 1, (x, y) => y != side or first <= x < end)
+    Grid.tiled(along, across + 1, (x, y) => y != side or first <= x < end)
   }
 
   edges: List<Edge> = if seed % 2 == 0 { [:stem] } else { [:stem, :stripe] }
@@ -176,8 +176,8 @@ test "a long, thin wall repeats at most a tenth of its patches, however it's sha
   grid = match each("low", "tall", "notched", "bent") {
     "low" => Grid { columns: length, rows: thickness }
     "tall" => Grid { columns: thickness, rows: length }
-    "notched" => grid_where(length, thickness, (x, y) => (x, y) != (0, 0))
-    else => grid_where(length, 25, (x, y) => x < thickness or y < thickness)
+    "notched" => Grid.tiled(length, thickness, (x, y) => (x, y) != (0, 0))
+    else => Grid.tiled(length, 25, (x, y) => x < thickness or y < thickness)
   }
 
   made = create(Brief { grid, edges: Edge.all, mold_limit: 8 }, 24, seed)

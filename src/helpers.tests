@@ -4,7 +4,7 @@ import random
 import ./brief { Brief }
 import ./design { Design }
 import ./tile { Edge, Tile }
-import ./wall { Grid, Span, Wall }
+import ./wall { Grid, Wall }
 
 // A wall with cabinets, a window, sockets and a narrow strip.
 pub const kitchen = """
@@ -53,18 +53,11 @@ pub fn grid_of(text: Str) -> Grid {
   Grid.cut(rows[0].size, rows.size, cell => marks[cell] == '.')
 }
 
-// The shape that has a tile at each column and row for which this is true.
-pub fn grid_where(columns: Span, rows: Span, has_tile: fn(Int, Int) -> Bool) -> Grid {
-  Grid.cut(columns, rows, cell => not has_tile(cell % columns, cell / columns))
-}
-
 // The same shape, with this many rows or columns of openings at the top, right, bottom and left.
 pub fn with_margins(grid: Grid, margins: [Int; 4]) -> Grid {
   [top, right, bottom, left] = margins
-  grid_where(left + grid.columns + right, top + grid.rows + bottom, (x, y) => {
-    0 <= x - left < grid.columns
-      and 0 <= y - top < grid.rows
-      and not grid.is_opening((y - top) * grid.columns + x - left)
+  Grid.tiled(left + grid.columns + right, top + grid.rows + bottom, (x, y) => {
+    0 <= x - left < grid.columns and 0 <= y - top < grid.rows and grid.has_tile(x - left, y - top)
   })
 }
 

@@ -56,7 +56,7 @@ fn roomiest_part(grid: Grid, reach: Int) -> Grid {
   var parts = List<Grid>()
   for top in starts(grid.rows - rows, reach) {
     for left in starts(grid.columns - columns, reach) {
-      parts.push(part_of(grid, top * grid.columns + left, columns, rows))
+      parts.push(part_of(grid, left, top, columns, rows))
     }
   }
 
@@ -74,17 +74,17 @@ fn starts(last: Size, reach: Int) -> List<Int> {
   List.filled_by(last.ceil_div(stride) + 1, index => min(index * stride, last))
 }
 
-// The part of this size whose top left is the cell `corner`. A tile that the cut leaves on its own
+// The part of this size that starts at this column and row. A tile that the cut leaves on its own
 // is dropped, since it would call for a plain mold that the wall may not need.
-fn part_of(grid: Grid, corner: Size, columns: Span, rows: Span) -> Grid {
-  cells = List.filled_by(columns * rows, at => corner + at / columns * grid.columns + at % columns)
-  part = Grid.cut(columns, rows, at => grid.is_opening(cells[at]))
-  Grid.cut(columns, rows, at => {
-    part.is_opening(at) or (is_alone(part, at) and not is_alone(grid, cells[at]))
+fn part_of(grid: Grid, left: Size, top: Size, columns: Span, rows: Span) -> Grid {
+  part = Grid.tiled(columns, rows, (x, y) => grid.has_tile(left + x, top + y))
+  Grid.tiled(columns, rows, (x, y) => {
+    part.has_tile(x, y) and (not is_alone(part, x, y) or is_alone(grid, left + x, top + y))
   })
 }
 
-fn is_alone(grid: Grid, cell: Size) -> Bool {
+fn is_alone(grid: Grid, column: Size, row: Size) -> Bool {
+  cell = grid.cell_at(column, row)
   Side.all.all(side => grid.neighbor(cell, side) is none)
 }
 
@@ -107,16 +107,14 @@ fn room_in(grid: Grid) -> (Int, Int, Int) {
 // to about `longest`, or to one if it has no tiles, or to none if it's an empty margin.
 fn shortened(grid: Grid, longest: Size) -> Grid {
   columns = kept_lines(grid.columns, longest, x => {
-    List.filled_by(grid.rows, y => grid.is_opening(y * grid.columns + x))
+    List.filled_by(grid.rows, y => not grid.has_tile(x, y))
   })
 
   rows = kept_lines(grid.rows, longest, y => {
-    List.filled_by(grid.columns, x => grid.is_opening(y * grid.columns + x))
+    List.filled_by(grid.columns, x => not grid.has_tile(x, y))
   })
 
-  Grid.cut(columns.size, rows.size, cell => {
-    grid.is_opening(rows[cell / columns.size] * grid.columns + columns[cell % columns.size])
-  })
+  Grid.tiled(columns.size, rows.size, (x, y) => grid.has_tile(columns[x], rows[y]))
 }
 
 // Which of `count` rows or columns to keep. A run with tiles loses them in pairs, so that it stays

@@ -1,4 +1,3 @@
-import ./helpers { grid_where }
 import ./tile { Edge }
 import ./wall { Grid }
 
@@ -25,7 +24,7 @@ test "the first set fills the wall and shows each chosen edge" {
 test "the first set suits a lone tile or a strip that's far from where it was scored" {
   set_time_limit(120s)
   length = each(1, 19)
-  grid = grid_where(42, 22, (x, y) => (x < 40 and y < 20) or (y == 21 and x >= 42 - length))
+  grid = Grid.tiled(42, 22, (x, y) => (x < 40 and y < 20) or (y == 21 and x >= 42 - length))
   brief = Brief { grid, edges: [:stem, :stripe], mold_limit: each(4, 8) }
   var rng = random.new(1)
   molds = shortlist(brief, edit rng)[0]

@@ -68,6 +68,13 @@ pub fn Tile.turned(self) -> Tile {
   Tile { top: @left, right: @top, bottom: @right, left: @bottom }
 }
 
+// The tile after a quarter turn counterclockwise.
+pub fn Tile.turned_back(self) -> Tile {
+  claim result.turned() == self
+
+  Tile { top: @right, right: @bottom, bottom: @left, left: @top }
+}
+
 // The tile after none, one, two and three quarter turns.
 pub fn Tile.turns(self) -> [Tile; 4] {
   [self, @turned(), @turned().turned(), @turned().turned().turned()]

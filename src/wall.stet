@@ -14,6 +14,18 @@ pub fn Grid.cut(columns: Span, rows: Span, is_opening: fn(Size) -> Bool) -> Grid
   Grid { columns, rows, openings: if openings.has(true) { openings } else { [] } }
 }
 
+// The grid that has a tile at each column and row for which this is true.
+pub fn Grid.tiled(columns: Span, rows: Span, has_tile: fn(Size, Size) -> Bool) -> Grid {
+  rectangle = Grid { columns, rows }
+  Grid.cut(columns, rows, cell => not has_tile(rectangle.column_of(cell), rectangle.row_of(cell)))
+}
+
+pub fn Grid.cell_at(self, column: Size, row: Size) -> Size { row * @columns + column }
+
+fn Grid.column_of(self, cell: Size) -> Size { cell % @columns }
+
+fn Grid.row_of(self, cell: Size) -> Size { cell / @columns }
+
 pub fn Grid.cell_count(self) -> Size { @columns * @rows }
 
 pub fn Grid.tile_count(self) -> Int { @cell_count() - @openings.count(is_opening => is_opening) }
@@ -22,13 +34,13 @@ pub fn Grid.has_openings(self) -> Bool { @openings.has(true) }
 
 pub fn Grid.is_opening(self, cell: Size) -> Bool { cell < @openings.size and @openings[cell] }
 
+pub fn Grid.has_tile(self, column: Size, row: Size) -> Bool {
+  not @is_opening(@cell_at(column, row))
+}
+
 // The shape after a quarter turn clockwise.
 pub fn Grid.turned(self) -> Grid {
-  Grid.cut(
-    @rows,
-    @columns,
-    cell => @is_opening((@rows - 1 - cell % @rows) * @columns + cell / @rows),
-  )
+  Grid.tiled(@rows, @columns, (x, y) => @has_tile(y, @rows - 1 - x))
 }
 
 // The cell on that side of this one, or none at an opening or the outside of the wall.
@@ -92,7 +104,6 @@ pub fn Wall.lift(edit self) -> Tile? {
 
 // The tiles that are laid, in reading order.
 pub fn Wall.tiles(self) -> List<Tile> {
-  claim every laid: Tile { result.has(laid) == @cells.has(laid) }
   claim every laid: Tile {
     result.count(one => one == laid) == @cells.count(one => one == laid)
   }
@@ -100,7 +111,7 @@ pub fn Wall.tiles(self) -> List<Tile> {
   @cells.filter_map(content => content)
 }
 
-pub fn Wall.at(self, column: Size, row: Size) -> Tile? { @cells[row * @grid.columns + column] }
+pub fn Wall.at(self, column: Size, row: Size) -> Tile? { @cells[@grid.cell_at(column, row)] }
 
 // This wall, which was laid on `grid.turned()`, after it's turned back with all of its tiles.
 pub fn Wall.turned_back(self, grid: Grid) -> Wall {
@@ -109,9 +120,9 @@ pub fn Wall.turned_back(self, grid: Grid) -> Wall {
 
   var wall = Wall(grid)
   while not wall.is_complete() {
-    cell = wall.cells.size
-    content =
-      @at(grid.rows - 1 - cell / grid.columns, cell % grid.columns).map(laid => laid.turns()[3])
+    column = grid.column_of(wall.cells.size)
+    row = grid.row_of(wall.cells.size)
+    content = @at(grid.rows - 1 - row, column)?.turned_back()
     if not wall.accepts(content) { panic("tiles that are turned together still fit") }
     wall.lay(content)
   }
