@@ -3,6 +3,8 @@ import ./tile { Side }
 import ./wall { Grid, Span }
 
 const sample_span = 20
+
+// An odd rectangle's sample is a tile longer each way, so that it's odd too, and still has to fit.
 const most_tiles = (sample_span + 1) * (sample_span + 1)
 
 // Openings are quicker to pass than tiles are to lay, but they aren't free.
@@ -15,12 +17,33 @@ const miniature_run = 8
 pub data Samples { part: Grid, miniature: Grid? }
 
 pub fn Samples.new(grid: Grid) -> Samples {
-  // This only drops the margins and closes the gaps, so that pieces that stand far apart can share
-  // a sample. Nothing below may look at `grid` again, or a margin could change her tiles.
-  packed = if grid.has_openings() { shortened(grid, max(grid.columns, grid.rows)) } else { grid }
+  // Nothing below may look at `grid` again, or a margin could change her tiles.
+  packed = pack(grid)
   part = best_part(packed)
   needs_miniature = part != packed and packed.has_openings()
-  Samples { part, miniature: if needs_miniature { shortened(packed, miniature_run) } else { none } }
+  Samples { part, miniature: if needs_miniature { miniature_of(packed) } else { none } }
+}
+
+// Drops the empty margins, and narrows each gap to one row or column, so that pieces that stand far
+// apart can share a sample.
+fn pack(grid: Grid) -> Grid {
+  if not grid.has_openings() or grid.tile_count() == 0 { return grid }
+  columns = packed_lines(grid.columns, x => tiles_in_column(grid, x).has(true))
+  rows = packed_lines(grid.rows, y => tiles_in_row(grid, y).has(true))
+  with_only(grid, columns, rows)
+}
+
+// Of `count` rows or columns, those that have tiles, and one from each gap between them.
+fn packed_lines(count: Span, has_tiles: fn(Size) -> Bool) -> List<Size> {
+  var kept = List<Size>()
+  for line in 0..count {
+    if not has_tiles(line) { continue }
+    follows_gap = kept.last() is some(previous) and previous < line - 1
+    if follows_gap { kept.push(line - 1) }
+    kept.push(line)
+  }
+
+  kept
 }
 
 // The whole of a small wall, or else a roomy part. A thin wall's part is a longer one, since almost
@@ -28,6 +51,7 @@ pub fn Samples.new(grid: Grid) -> Samples {
 fn best_part(grid: Grid) -> Grid {
   if is_small(grid) { return grid }
 
+  // This ends, at the latest, when the reach covers the whole wall, since that isn't small.
   var reach = sample_span, part = roomiest_part(grid, reach)
   while 2 * part.tile_count() <= most_tiles {
     reach *= 2
@@ -103,31 +127,36 @@ fn room_in(grid: Grid) -> (Int, Int, Int) {
   (patches, joints, grid.tile_count())
 }
 
-// The whole shape, with every piece, notch and strip. Each run of equal rows or columns is cut down
-// to about `longest`, or to one if it has no tiles, or to none if it's an empty margin.
-fn shortened(grid: Grid, longest: Size) -> Grid {
-  columns = kept_lines(grid.columns, longest, x => {
-    List.filled_by(grid.rows, y => not grid.has_tile(x, y))
-  })
-
-  rows = kept_lines(grid.rows, longest, y => {
-    List.filled_by(grid.columns, x => not grid.has_tile(x, y))
-  })
-
-  Grid.tiled(columns.size, rows.size, (x, y) => grid.has_tile(columns[x], rows[y]))
+// The whole shape, with every piece, notch and strip, but with its long stretches cut down.
+fn miniature_of(grid: Grid) -> Grid {
+  columns = miniature_lines(grid.columns, x => tiles_in_column(grid, x))
+  rows = miniature_lines(grid.rows, y => tiles_in_row(grid, y))
+  with_only(grid, columns, rows)
 }
 
-// Which of `count` rows or columns to keep. A run with tiles loses them in pairs, so that it stays
-// odd or even.
-fn kept_lines(count: Span, longest: Size, openings_in: fn(Size) -> List<Bool>) -> List<Size> {
+// Of `count` rows or columns, the first few in each run of equal ones. A run loses them in pairs,
+// so that it stays odd or even.
+fn miniature_lines(count: Span, tiles_in: fn(Size) -> List<Bool>) -> List<Size> {
   lines = List.filled_by(count, line => Size(line))
   var kept = List<Size>()
-  for run in lines.chunks_by(line => openings_in(line)) {
-    has_tiles = openings_in(run[0]).has(false)
-    is_at_one_end = run.has(0) != run.has(count - 1)
-    if is_at_one_end and not has_tiles { continue }
-    kept.extend(run.first_items(if has_tiles { longest + (longest + run.size) % 2 } else { 1 }))
+  for run in lines.chunks_by(line => tiles_in(line)) {
+    spare_pairs = max(run.size - miniature_run, 0) / 2
+    kept.extend(run.first_items(run.size - 2 * spare_pairs))
   }
 
   kept
+}
+
+// Whether each place in the column has a tile.
+fn tiles_in_column(grid: Grid, column: Size) -> List<Bool> {
+  List.filled_by(grid.rows, row => grid.has_tile(column, row))
+}
+
+fn tiles_in_row(grid: Grid, row: Size) -> List<Bool> {
+  List.filled_by(grid.columns, column => grid.has_tile(column, row))
+}
+
+// The shape that's left when all but these columns and rows are taken out.
+fn with_only(grid: Grid, columns: [Size], rows: [Size]) -> Grid {
+  Grid.tiled(columns.size, rows.size, (x, y) => grid.has_tile(columns[x], rows[y]))
 }

@@ -19,6 +19,11 @@ test "empty margins never change the samples" {
   expect Samples(framed) == Samples(bare)
 }
 
+test "packing drops the margins and narrows the gaps, and keeps every tile" {
+  expect pack(grid_of("....... .##..#. ....... ....... .#..... ......."))
+    == grid_of("##.# .... #...")
+}
+
 test "a small wall with openings is its own sample" {
   expect Samples(grid_of(kitchen)) == Samples { part: grid_of(kitchen), miniature: none }
 }
