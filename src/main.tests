@@ -11,6 +11,40 @@ fn expected_sheet(brief: Brief, tries: Count, seed: Int) -> Text {
   sheet.svg(design.create(brief, tries, seed))
 }
 
+fn use_options(molds: [Tile]) -> Text { molds.map(mold => "--use {mold.words()}").join(" ") }
+
+// Lays a wall with these options and any drawing, saves it in wall.svg, and returns what's said
+// about it. The drawing is left in shape.txt.
+fn report_for(options: Str, shape: Str? = none) -> Text {
+  var command = "{options} --out wall.svg"
+  if shape is some(lines) {
+    write_file("shape.txt", lines)
+    command.add(" --shape shape.txt")
+  }
+
+  ran = run_command(command)
+  expect ran.exit_code == 0 and ran.stdout == ""
+  ran.stderr
+}
+
+// Checks that these options fail in this way, print no sheet, and leave --out as it was.
+fn expect_failure(options: Str, expected: CommandResult) {
+  write_file("wall.svg", "an earlier sheet")
+  expect run_command(options) == expected
+  expect run_command("{options} --out wall.svg") == expected
+  expect read_file("wall.svg") == "an earlier sheet"
+}
+
+fn usage_error(message: Str) -> CommandResult {
+  CommandResult { exit_code: 2, stderr: "tiles: {message} (see --help)\n" }
+}
+
+fn says_it_gave_up(said: Str) -> Bool {
+  said.contains("gave up") and said.contains("more --tries") and said.contains("another --seed")
+}
+
+// The options, and walls from selected molds.
+
 test "with no options, it prints eight molds of stems and stripes on a wall of 12 by 8"
     with scenarios {
   brief = Brief { grid: Grid { columns: 12, rows: 8 }, edges: [:stem, :stripe], mold_limit: 8 }
@@ -58,18 +92,14 @@ test "it says when a chosen edge isn't on the wall" with scenarios {
   })
 }
 
-fn refusal(message: Str) -> CommandResult {
-  CommandResult { exit_code: 2, stderr: "tiles: {message} (see --help)\n" }
-}
-
 test "a bad option is refused" with scenarios {
   with_tool(() => {
     expect run_command("vine")
-      == refusal("EDGE has to be one of blank, stem, stripe, beads, ribbon")
-    expect run_command("--molds 0") == refusal("--molds must be at least 1")
-    expect run_command("--tries 0") == refusal("--tries must be at least 1")
-    expect run_command("--columns 0") == refusal("--columns must be 1 to 1000000")
-    expect run_command("--rows 1000001") == refusal("--rows must be 1 to 1000000")
+      == usage_error("EDGE has to be one of blank, stem, stripe, beads, ribbon")
+    expect run_command("--molds 0") == usage_error("--molds must be at least 1")
+    expect run_command("--tries 0") == usage_error("--tries must be at least 1")
+    expect run_command("--columns 0") == usage_error("--columns must be 1 to 1000000")
+    expect run_command("--rows 1000001") == usage_error("--rows must be 1 to 1000000")
   })
 }
 
@@ -82,22 +112,18 @@ test "a sheet that can't be saved is an error" with scenarios {
   })
 }
 
-// Designs the wall in a drawing, and returns what's said about it.
-fn report_on(shape: Str, options: Str) -> Text {
-  write_file("shape.txt", shape)
-  ran = run_command("{options} --shape shape.txt --out wall.svg")
-  expect ran.exit_code == 0 and ran.stdout == ""
-  ran.stderr
-}
+// Drawings.
 
 test "--shape designs the wall that's drawn" with scenarios {
   with_tool(() => {
-    expect report_on(kitchen, "").starts_with("255 tiles in a wall of 36 by 10, from ")
-    expect report_on(kitchen, "ribbon beads --molds 6 --seed 4").contains("of 185, the fewest in")
-    expect report_on(".......\r\n####.##\r\n#.##.##\r\n####.##\r\n\r\n", "blank").starts_with(
-      "17 tiles in a wall of 7 by 4, from 1 mold. Repeated two-by-two patches: 3 of 4,"
-    )
-    expect report_on("#.#\n.#.\n#.#", "")
+    expect report_for("", shape: kitchen).starts_with("255 tiles in a wall of 36 by 10, from ")
+    expect report_for("ribbon beads --molds 6 --seed 4", shape: kitchen)
+      .contains("of 185, the fewest in")
+    expect report_for("blank", shape: ".......\r\n####.##\r\n#.##.##\r\n####.##\r\n\r\n")
+      .starts_with(
+        "17 tiles in a wall of 7 by 4, from 1 mold. Repeated two-by-two patches: 3 of 4,"
+      )
+    expect report_for("", shape: "#.#\n.#.\n#.#")
       .starts_with("5 tiles in a wall of 3 by 3, from 1 mold. Repeated two-by-two patches: 0 of 0,")
   })
 }
@@ -116,10 +142,10 @@ test "a drawing without openings gives the same sheet and summary as its size" w
 test "an empty margin costs her no edge" with scenarios {
   with_tool(() => {
     margin = "########################.\n".repeat(21)
-    expect report_on(margin, "stem stripe beads ribbon --molds 4")
+    expect report_for("stem stripe beads ribbon --molds 4", shape: margin)
       == "504 tiles in a wall of 25 by 21, from 4 molds. "
         + "Repeated two-by-two patches: 95 of 460, the fewest in 15 completed layouts.\n"
-    expect not report_on(margin, "stem --molds 1").contains("the wall has no")
+    expect not report_for("stem --molds 1", shape: margin).contains("the wall has no")
   })
 }
 
@@ -128,7 +154,7 @@ test "--shape is refused with --columns or --rows, even at their defaults" with 
     write_file("full.txt", "############\n".repeat(8))
     for size in ["--columns 12", "--rows 8", "-c 3 -r 3"] {
       expect run_command("--shape full.txt {size}")
-        == refusal("--shape can't be used with --columns or --rows")
+        == usage_error("--shape can't be used with --columns or --rows")
     }
   })
 }
@@ -136,20 +162,15 @@ test "--shape is refused with --columns or --rows, even at their defaults" with 
 test "a faulty or missing drawing prints no sheet, and leaves --out as it was" with scenarios {
   with_tool(() => {
     write_file("short.txt", "####\n#..#\n###\n##x#\n")
-    write_file("wall.svg", "an earlier sheet")
-    for out in ["", "--out wall.svg"] {
-      expect run_command("--shape short.txt {out}") == CommandResult {
-        exit_code: 2,
-        stderr: "tiles: --shape: line 3 is 3 long, but the first is 4\n",
-      }
+    expect_failure("--shape short.txt", CommandResult {
+      exit_code: 2,
+      stderr: "tiles: --shape: line 3 is 3 long, but the first is 4\n",
+    })
 
-      expect run_command("--shape nowhere.txt {out}") == CommandResult {
-        exit_code: 1,
-        stderr: "tiles: \"nowhere.txt\": no such file or folder\n",
-      }
-    }
-
-    expect read_file("wall.svg") == "an earlier sheet"
+    expect_failure("--shape nowhere.txt", CommandResult {
+      exit_code: 1,
+      stderr: "tiles: \"nowhere.txt\": no such file or folder\n",
+    })
   })
 }
 
@@ -162,7 +183,7 @@ test "a stray character in the drawing is pointed out, unless --out is the drawi
     })
 
     expect run_command("--shape wall.txt --out wall.txt")
-      == refusal("--out is the same file as --shape, and would replace your drawing")
+      == usage_error("--out is the same file as --shape, and would replace your drawing")
     expect read_file("wall.txt") == "####\n## #\n###\n"
   })
 }
@@ -172,7 +193,7 @@ test "--out may not be the drawing" with scenarios {
     write_file("k.txt", "##.#\n##..\n")
     for options in ["--out k.txt", "--out ./k.txt", "--use stem,stem,blank,blank --out k.txt"] {
       expect run_command("--shape k.txt {options}")
-        == refusal("--out is the same file as --shape, and would replace your drawing")
+        == usage_error("--out is the same file as --shape, and would replace your drawing")
       expect read_file("k.txt") == "##.#\n##..\n"
     }
 
@@ -188,12 +209,7 @@ test "--help explains the drawing" with scenarios {
   })
 }
 
-// Lays a wall with these options, and returns what's said about it.
-fn report_for(options: Str) -> Text {
-  ran = run_command("{options} --out wall.svg")
-  expect ran.exit_code == 0 and ran.stdout == ""
-  ran.stderr
-}
+// Walls from her own molds.
 
 test "--use lays the wall from her molds" with scenarios {
   with_tool(() => {
@@ -225,20 +241,12 @@ test "it says when an edge of her molds isn't on the wall" with scenarios {
   })
 }
 
-// Checks that these options fail in this way, print no sheet, and leave --out as it was.
-fn expect_failure(options: Str, expected: CommandResult) {
-  write_file("wall.svg", "an earlier sheet")
-  expect run_command(options) == expected
-  expect run_command("{options} --out wall.svg") == expected
-  expect read_file("wall.svg") == "an earlier sheet"
-}
-
 test "a value that names no mold is refused, and quoted" with scenarios {
   with_tool(() => {
     for name in ["stem,stem,blank", "stem", "", "stem, stem, stem, stem", "-,stem,blank,blank"] {
       expect_failure(
         "--use stem,stem,blank,blank --use '{name}' --shape nowhere.txt",
-        refusal("--use: \"{name}\" isn't four edge types with commas between them"),
+        usage_error("--use: \"{name}\" isn't four edge types with commas between them"),
       )
     }
   })
@@ -247,7 +255,10 @@ test "a value that names no mold is refused, and quoted" with scenarios {
 test "--use is refused with edge types" with scenarios {
   with_tool(() => {
     for edge in ["ribbon", "stem", "blank"] {
-      expect_failure("{edge} --use stem,stem,blank,blank", refusal("--use can't be used with EDGE"))
+      expect_failure(
+        "{edge} --use stem,stem,blank,blank",
+        usage_error("--use can't be used with EDGE"),
+      )
     }
   })
 }
@@ -275,7 +286,8 @@ test "--molds still limits a wall from her molds" with scenarios {
 test "the plain mold is added if it's needed, and she's told after the summary" with scenarios {
   with_tool(() => {
     niche = "##.#\n##..\n"
-    expect report_on(niche, "--use stem,stem,blank,blank --use beads,beads,beads,beads").lines()
+    expect report_for("--use stem,stem,blank,blank --use beads,beads,beads,beads", shape: niche)
+        .lines()
       == [
         "5 tiles in a wall of 4 by 2, from 2 molds. "
           + "Repeated two-by-two patches: 0 of 1, the fewest in 24 completed layouts.",
@@ -283,12 +295,13 @@ test "the plain mold is added if it's needed, and she's told after the summary" 
         "tiles: the wall has no beads. More molds or a larger wall may make room.",
       ]
 
-    said = report_on(niche, "--use stem,stem,blank,blank")
+    said = report_for("--use stem,stem,blank,blank", shape: niche)
     expect said.starts_with(
       "5 tiles in a wall of 4 by 2, from 2 molds. Repeated two-by-two patches: 0 of 1,"
     )
     expect said.contains("added the plain mold")
-    expect report_on(niche, "--use stem,stem,blank,blank --use blank,blank,blank,blank").lines()
+    expect report_for("--use stem,stem,blank,blank --use blank,blank,blank,blank", shape: niche)
+        .lines()
       == said.lines()[..1]
 
     expect_failure("--use stem,stem,blank,blank --shape shape.txt --molds 1", CommandResult {
@@ -303,7 +316,7 @@ test "one of her molds makes room for the plain one, and she's told which" with 
     row = "####################\n"
     bathroom = row.repeat(4) + "#####.##############\n" + row
     seven = use_options(tiles_of("ss.. sss. sds. dsds dd.. ddss ddd."))
-    said = report_on(bathroom, "{seven} --use stripe,stripe,stripe,stripe").lines()
+    said = report_for("{seven} --use stripe,stripe,stripe,stripe", shape: bathroom).lines()
     expect said[0].contains("from 8 molds. Repeated two-by-two patches: 0 of")
     expect said[1..] == [
       "tiles: added the plain mold, since yours completed no layout",
@@ -315,21 +328,10 @@ test "one of her molds makes room for the plain one, and she's told which" with 
   })
 }
 
-test "she's told if the search gave up, even when there's no room for the plain mold"
-    with scenarios {
-  with_tool(() => {
-    expect_failure("--use stem,blank,blank,blank -c 15 -r 15 --molds 1", CommandResult {
-      exit_code: 1,
-      stderr: "tiles: the wall takes 2 molds, but --molds allows 1, counting the plain mold. "
-        + "The search gave up, so try more --tries or another --seed.\n",
-    })
-  })
-}
-
 test "she's warned of an edge that goes with the mold that's left out" with scenarios {
   with_tool(() => {
     options = "--use blank,stem,blank,blank --use blank,blank,beads,blank --molds 2"
-    expect report_on("####.#\n####..\n", options).lines()[2..] == [
+    expect report_for(options, shape: "####.#\n####..\n").lines()[2..] == [
       "tiles: left out blank,blank,beads,blank, to keep within --molds",
       "tiles: the wall has no beads. More molds or a larger wall may make room.",
     ]
@@ -339,65 +341,7 @@ test "she's warned of an edge that goes with the mold that's left out" with scen
 test "a mold is left out even if her own are over --molds without the plain one" with scenarios {
   with_tool(() => {
     options = "{use_options(tiles_of("s... s.d. d..."))} --molds 2"
-    expect report_on("###.#\n", options).contains("left out stripe,blank,blank,blank")
-  })
-}
-
-// Plain tiles alone would fill this wall, but each try gives up before it gets back to them.
-test "it's an error if there's no layout even with the plain mold" with scenarios {
-  with_tool(() => {
-    for plain in ["", "--use blank,blank,blank,blank"] {
-      expect_failure(
-        "--use blank,blank,stem,stripe --use stem,blank,stripe,stripe {plain} -c 41 -r 31",
-        CommandResult {
-          exit_code: 1,
-          stderr: "tiles: your molds completed no layout, even with the plain mold. "
-            + "The search gave up, so try more --tries or another --seed.\n",
-        },
-      )
-    }
-  })
-}
-
-fn says_it_gave_up(said: Str) -> Bool {
-  said.contains("gave up") and said.contains("more --tries") and said.contains("another --seed")
-}
-
-test "she's told if the search gave up, and what to try" with scenarios {
-  with_tool(() => {
-    refused = run_command("--use stem,stem,blank,blank -c 101 -r 101")
-    expect refused.exit_code == 1 and says_it_gave_up(refused.stderr)
-
-    // Dashes can't fill an odd wall, but it would take too long to try everything.
-    notice = report_for("--use stem,blank,blank,blank -c 15 -r 15").lines()[1]
-    expect notice.contains("added the plain mold") and says_it_gave_up(notice)
-    expect report_for("--use ribbon,blank,blank,blank -c 17 -r 15").lines()[1]
-      == "tiles: added the plain mold, since yours completed no layout. "
-        + "The search gave up, so try more --tries or another --seed."
-    expect report_for("--use stem,blank,blank,blank -c 3 -r 3").lines()[1]
-      == "tiles: added the plain mold, since yours completed no layout"
-  })
-}
-
-fn use_options(molds: [Tile]) -> Text { molds.map(mold => "--use {mold.words()}").join(" ") }
-
-test "she's never left to think that her molds can't lay a wall that they can" with scenarios {
-  with_tool(() => {
-    var doubts = 0
-    for draw in 0..30 {
-      options = "{use_options(drawn_molds(draw))} -c 41 -r {31 + draw % 4} -t 1 -o wall.svg"
-      reports = [1, 2, 3, 4].map(seed => run_command("{options} -s {seed}").stderr)
-      can_be_laid = reports.any(said => not said.contains("plain mold"))
-      for said in reports {
-        // Plain tiles fill any wall, so "no layout, even with" them is always the search's doing.
-        if said.contains("even with") or (can_be_laid and said.contains("plain mold")) {
-          expect says_it_gave_up(said)
-          doubts += 1
-        }
-      }
-    }
-
-    expect doubts >= 10
+    expect report_for(options, shape: "###.#\n").contains("left out stripe,blank,blank,blank")
   })
 }
 
@@ -418,5 +362,70 @@ test "--help explains --use" with scenarios {
   with_tool(() => {
     help = run_command("--help").stdout
     expect help.contains("--use EDGES") and help.contains("top, right, bottom, left")
+  })
+}
+
+// Searches that give up.
+
+test "she's told if the search gave up, and what to try" with scenarios {
+  with_tool(() => {
+    refused = run_command("--use stem,stem,blank,blank -c 101 -r 101")
+    expect refused.exit_code == 1 and says_it_gave_up(refused.stderr)
+
+    // Dashes can't fill an odd wall, but it would take too long to try everything.
+    notice = report_for("--use stem,blank,blank,blank -c 15 -r 15").lines()[1]
+    expect notice.contains("added the plain mold") and says_it_gave_up(notice)
+    expect report_for("--use ribbon,blank,blank,blank -c 17 -r 15").lines()[1]
+      == "tiles: added the plain mold, since yours completed no layout. "
+        + "The search gave up, so try more --tries or another --seed."
+    expect report_for("--use stem,blank,blank,blank -c 3 -r 3").lines()[1]
+      == "tiles: added the plain mold, since yours completed no layout"
+  })
+}
+
+test "she's told if the search gave up, even when there's no room for the plain mold"
+    with scenarios {
+  with_tool(() => {
+    expect_failure("--use stem,blank,blank,blank -c 15 -r 15 --molds 1", CommandResult {
+      exit_code: 1,
+      stderr: "tiles: the wall takes 2 molds, but --molds allows 1, counting the plain mold. "
+        + "The search gave up, so try more --tries or another --seed.\n",
+    })
+  })
+}
+
+// Plain tiles alone would fill this wall, but each try gives up before it gets back to them.
+test "it's an error if there's no layout even with the plain mold" with scenarios {
+  with_tool(() => {
+    for plain in ["", "--use blank,blank,blank,blank"] {
+      expect_failure(
+        "--use blank,blank,stem,stripe --use stem,blank,stripe,stripe {plain} -c 41 -r 31",
+        CommandResult {
+          exit_code: 1,
+          stderr: "tiles: your molds completed no layout, even with the plain mold. "
+            + "The search gave up, so try more --tries or another --seed.\n",
+        },
+      )
+    }
+  })
+}
+
+test "she's never left to think that her molds can't lay a wall that they can" with scenarios {
+  with_tool(() => {
+    var doubts = 0
+    for draw in 0..30 {
+      options = "{use_options(drawn_molds(draw))} -c 41 -r {31 + draw % 4} -t 1 -o wall.svg"
+      reports = [1, 2, 3, 4].map(seed => run_command("{options} -s {seed}").stderr)
+      can_be_laid = reports.any(said => not said.contains("plain mold"))
+      for said in reports {
+        // Plain tiles fill any wall, so "no layout, even with" them is always the search's doing.
+        if said.contains("even with") or (can_be_laid and said.contains("plain mold")) {
+          expect says_it_gave_up(said)
+          doubts += 1
+        }
+      }
+    }
+
+    expect doubts >= 10
   })
 }
