@@ -1,16 +1,15 @@
 import ./helpers {
-  drawn_with_and_without_margins, expect_rules, grid_of, is_sound, kitchen, slow_repeats, tiles_of,
-  wall_of,
+  ShortSpan, drawn_with_and_without_margins, expect_rules, grid_of, is_sound, kitchen, slow_repeats,
+  tiles_of, wall_of,
 }
 import ./tile { Edge }
 
-type Short = Int where 1 <= it <= 5
-type Roomy = Int where 5 <= it <= 6
+type RoomySpan = Int where 5 <= it <= 6
 type FewMolds = Int where 1 <= it <= 10
 
 test "any brief gets a design that keeps the rules" (
-  columns: Short,
-  rows: Short,
+  columns: ShortSpan,
+  rows: ShortSpan,
   edges: List<Edge>,
   mold_limit: FewMolds,
   seed: Int,
@@ -21,8 +20,8 @@ test "any brief gets a design that keeps the rules" (
 }
 
 test "any shape gets a design that keeps the rules" (
-  columns: Short,
-  rows: Short,
+  columns: ShortSpan,
+  rows: ShortSpan,
   openings: [Bool; 25],
   edges: List<Edge>,
   mold_limit: FewMolds,
@@ -34,8 +33,8 @@ test "any shape gets a design that keeps the rules" (
 }
 
 test "any shape that's laid on its side keeps the rules" (
-  columns: Short,
-  rows: Short,
+  columns: ShortSpan,
+  rows: ShortSpan,
   openings: [Bool; 25],
   seed: Int,
 ) {
@@ -68,8 +67,8 @@ test "the kitchen shows both edges, with at most 5 repeats" {
 }
 
 test "with the usual tries, two molds and two cells are enough for a pattern" (
-  columns: Short,
-  rows: Short,
+  columns: ShortSpan,
+  rows: ShortSpan,
   edges: List<Edge>,
   mold_limit: FewMolds,
   seed: Int,
@@ -81,8 +80,8 @@ test "with the usual tries, two molds and two cells are enough for a pattern" (
 }
 
 test "a wall with room shows an edge for each mold beyond the first" (
-  columns: Roomy,
-  rows: Roomy,
+  columns: RoomySpan,
+  rows: RoomySpan,
   left_out: Edge,
   mold_limit: FewMolds,
   seed: Int,
@@ -111,7 +110,7 @@ test "eight molds lay a wall with both edges and no repeats" {
 }
 
 // With the best set, the one layout that has no repeats also has no beads.
-test "eight molds show all four edges on a kitchen wall" {
+test "eight molds show all four edges on a wall of 12 by 8" {
   brief = Brief { grid: Grid { columns: 12, rows: 8 }, edges: Edge.all, mold_limit: 8 }
   made = create(brief, 24, 4)
   expect_rules(brief, made)
@@ -198,21 +197,21 @@ test "one mold can only fill an odd wall with plain tiles" {
 
 test "a set that completes no layout gives way to the next, and only to the next" {
   brief = Brief { grid: Grid { columns: 3, rows: 5 }, edges: [:stem, :stripe], mold_limit: 2 }
-  bends = tiles_of("ss..")     // Narrowing rules these out at once.
-  dominoes = tiles_of("s...")  // It takes a search to rule these out.
+  bends = tiles_of("ss..")   // Narrowing rules these out at once.
+  dashes = tiles_of("s...")  // It takes a search to rule these out.
   stripes = tiles_of("d... d.d.")
   plain = tiles_of("....")
   var rng = random.new(each(0..5))
 
-  made = from_first_workable(brief, [bends, dominoes, stripes, plain], 3, edit rng)
+  made = from_first_workable(brief, [bends, dashes, stripes, plain], 3, edit rng)
     else panic("stripes fill it")
   expect_rules(brief, made)
   expect Set.of(made.castings.map(casting => casting.mold)) == Set.of(stripes)
   expect made.layouts.size == 3
 
-  expect from_first_workable(brief, [bends, dominoes, plain], 3, edit rng)?.castings
+  expect from_first_workable(brief, [bends, dashes, plain], 3, edit rng)?.castings
     == [Casting { mold: tile.plain, quantity: 15 }]
-  expect from_first_workable(brief, [bends, dominoes], 3, edit rng) is none
+  expect from_first_workable(brief, [bends, dashes], 3, edit rng) is none
 }
 
 test "a set that's short of edges gives way, and comes back only if none does better" {

@@ -6,6 +6,9 @@ import ./design { Design }
 import ./tile { Edge, Tile }
 import ./wall { Grid, Wall }
 
+// A side of a wall that's quick to design.
+pub type ShortSpan = Int where 1 <= it <= 5
+
 // A wall with cabinets, a window, sockets and a narrow strip.
 pub const kitchen = """
   ......########......###........###.#
@@ -28,7 +31,8 @@ table edge_of(letter: u8) -> Edge {
   else => :blank
 }
 
-// Reads tiles such as "s.d. ..ss", each with its edges clockwise from the top.
+// Reads tiles such as "s.d. ..ss", each with its edges clockwise from the top. Tiles from a mold
+// with one edge, such as "s...", can only pair up, and the tests call them dashes.
 pub fn tiles_of(text: Str) -> List<Tile> {
   text.words().map(word => Tile {
     top: edge_of(word[0]),
@@ -72,7 +76,7 @@ pub fn drawn_with_and_without_margins(seed: Int) -> (Grid, Grid) {
   (grid, with_margins(grid, [rng.below(2), rng.below(3), rng.below(4), rng.below(30)]))
 }
 
-// Lays the cells in order. A dash stands for an opening.
+// Lays the cells in order. A "-" stands for an opening.
 pub fn wall_of(grid: Grid, text: Str) -> Wall {
   var built = Wall(grid)
   for word in text.words() {

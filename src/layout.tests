@@ -1,6 +1,8 @@
 import ./helpers { grid_of, is_sound, slow_repeats, tiles_of }
 
-type Short = Int where 1 <= it <= 3
+// A side of a wall that's small enough for `can_fill` to try everything.
+type TinySpan = Int where 1 <= it <= 3
+
 type Pick = Int where 0 <= it < 24
 
 // Whether the rest of the wall can be filled, by trying everything with no narrowing.
@@ -33,8 +35,8 @@ fn lay_and_compare(grid: Grid, molds: [Tile], seed: Int) -> Layout? {
 }
 
 test "a layout is found just when there is one" (
-  columns: Short,
-  rows: Short,
+  columns: TinySpan,
+  rows: TinySpan,
   picks: [Pick; 4],
   seed: Int,
 ) {
@@ -64,14 +66,14 @@ test "backtracking gets out of dead ends" {
     for second in pool[..index] {
       found =
         lay_and_compare(Grid { columns: 4, rows: 3 }, tiles_of("s...") + [first, second], index)
-      if (found else panic("stubs pair up to fill an even wall")).dead_ends > 0 { rescued += 1 }
+      if (found else panic("dashes pair up to fill an even wall")).dead_ends > 0 { rescued += 1 }
     }
   }
 
   expect rescued > 0
 }
 
-test "backtracking shows that dominoes can't fill an odd wall" {
+test "backtracking shows that dashes can't fill an odd wall" {
   expect lay_and_compare(Grid { columns: 5, rows: 3 }, tiles_of("s..."), 1) is none
 }
 

@@ -1,6 +1,7 @@
 import ./design { Casting }
 import ./helpers {
-  drawn_molds, drawn_with_and_without_margins, expect_rules, grid_of, slow_repeats, tiles_of,
+  ShortSpan, drawn_molds, drawn_with_and_without_margins, expect_rules, grid_of, slow_repeats,
+  tiles_of,
 }
 import ./messages
 import ./mold_names
@@ -23,13 +24,13 @@ test "molds that are used equally stay in her order" {
   expect made.castings == molds.map(mold => Casting { mold, quantity: 2 })
 }
 
-test "the kitchen's molds lay the bathroom" {
+test "the molds of a first wall lay a second" {
   seed = each(1..=5)
-  kitchen = Brief { grid: Grid { columns: 12, rows: 8 }, edges: [:stem, :stripe], mold_limit: 8 }
-  molds = design.create(kitchen, 24, seed).castings.map(casting => casting.mold)
-  bathroom = brief_for(Grid { columns: 20, rows: 6 }, molds)
-  Outcome { made, added_plain } = lay(bathroom, molds, 24, seed)
-  expect_rules(bathroom, made)
+  first = Brief { grid: Grid { columns: 12, rows: 8 }, edges: [:stem, :stripe], mold_limit: 8 }
+  molds = design.create(first, 24, seed).castings.map(casting => casting.mold)
+  second = brief_for(Grid { columns: 20, rows: 6 }, molds)
+  Outcome { made, added_plain } = lay(second, molds, 24, seed)
+  expect_rules(second, made)
   expect added_plain is none and made.castings.all(casting => molds.has(casting.mold))
 }
 
@@ -49,11 +50,9 @@ test "adding the plain mold gives the same wall as naming it" {
     == Outcome { made: named.made, added_plain: Addition { cause: :impossible, left_out: none } }
 }
 
-type Short = Int where 1 <= it <= 5
-
 test "any molds on any small shape give a wall of just those, or the plain one as well" (
-  columns: Short,
-  rows: Short,
+  columns: ShortSpan,
+  rows: ShortSpan,
   openings: [Bool; 25],
   given: List<Tile>,
   seed: Int,
