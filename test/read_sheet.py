@@ -5,14 +5,18 @@ It does what the ceramicist does: casts the molds as they're pictured, and sets 
 A tile is the names of its four edges, clockwise from the top.
 """
 import collections
+import dataclasses
 import os
 import re
 import subprocess
 import xml.etree.ElementTree as ElementTree
+from collections.abc import Callable, Sequence
 
 SVG = "{http://www.w3.org/2000/svg}"
 MIDDLES = [(0, -50), (50, 0), (0, 50), (-50, 0)]  # clockwise from the top
 TOP, RIGHT, BOTTOM, LEFT = range(4)
+PLAIN = ("blank",) * 4
+ALL_FOUR = "stem stripe beads ribbon"
 
 # Each type of edge, by the colors and widths of its strokes.
 EDGES = {
@@ -175,100 +179,228 @@ def shaded_places(section):
     return places
 
 
-Checked = collections.namedtuple("Checked", "repeats molds")
+def read_pictures(sheet):
+    """The tile in each mold's picture, by the name that the sheet refers to it by."""
+    groups = {"#" + group.get("id"): group for group in sheet.find(SVG + "defs")}
+    return {name: tile_in(group) for name, group in groups.items() if name != "#plan-cell"}
 
 
-def check(columns, rows, mold_limit, edges, has_tile=None, shelf=(), seed=1):
-    """Checks a rectangle, or the shape that `has_tile` draws in it, with any molds from a shelf."""
-    places = drawn = {(x, y) for x in range(columns) for y in range(rows)}
-    size = f"--columns {columns} --rows {rows}"
-    if has_tile:
-        drawn = {place for place in places if has_tile(*place)}
-        size = "--shape shape.txt"
-        with open("shape.txt", "w") as file:
-            for y in range(rows):
-                print("".join("#" if (x, y) in drawn else "." for x in range(columns)), file=file)
-
-    choice = " ".join("--use " + ",".join(mold) for mold in shelf) or edges
-    options = f"{size} --molds {mold_limit} --seed {seed} {choice}".split()
-    ran = subprocess.run([os.environ["PROGRAM"], *options], capture_output=True)
-    assert ran.returncode == 0, ran.stderr
-    sheet = ElementTree.fromstring(ran.stdout)
-    check_nothing_is_hidden(sheet)
-    check_numbers(sheet, columns, rows)
-    check_words_are_legible(sheet)
-
-    definitions = {"#" + group.get("id"): group for group in sheet.find(SVG + "defs")}
-    plan_cell = definitions.pop("#plan-cell")
-    pictures = {name: tile_in(group) for name, group in definitions.items()}
-    wall_section, mold_section, plan_section = sheet.findall(SVG + "g")
-
-    molds, quantities = read_molds(mold_section, pictures)
-    assert len(pictures) == len(molds) <= mold_limit
-    assert {edge for mold in molds.values() for edge in mold} - {"blank"} == set(edges.split())
-    assert list(quantities.values()) == sorted(quantities.values(), reverse=True)
-    if shelf:
-        added = [("blank",) * 4] if b"added the plain mold" in ran.stderr else []
-        assert set(molds.values()) <= {*shelf, *added}
-
-    # On a square that isn't turned, the red mark is at the top.
-    mark = points_of(plan_cell.find(SVG + "path"))
+def check_mark_is_on_top(sheet):
+    """On a square of the plan that isn't turned, the red mark is at the top."""
+    mark = points_of(sheet.find(f"{SVG}defs/{SVG}g[@id='plan-cell']/{SVG}path"))
     assert mark and all(y < -abs(x) for x, y in mark)
 
-    wall, used = follow_plan(plan_section, molds)
-    assert set(wall) == drawn
-    assert shaded_places(wall_section) == shaded_places(plan_section) == places - drawn
-    assert used == quantities
-    assert wall == read_wall(wall_section, pictures)
 
-    outside = ("blank",) * 4
+def check_joints(wall):
+    """Touching edges match, and all others are blank."""
     for (x, y), tile in wall.items():
-        assert tile[TOP] == wall.get((x, y - 1), outside)[BOTTOM]
-        assert tile[RIGHT] == wall.get((x + 1, y), outside)[LEFT]
-        assert tile[BOTTOM] == wall.get((x, y + 1), outside)[TOP]
-        assert tile[LEFT] == wall.get((x - 1, y), outside)[RIGHT]
+        assert tile[TOP] == wall.get((x, y - 1), PLAIN)[BOTTOM]
+        assert tile[RIGHT] == wall.get((x + 1, y), PLAIN)[LEFT]
+        assert tile[BOTTOM] == wall.get((x, y + 1), PLAIN)[TOP]
+        assert tile[LEFT] == wall.get((x - 1, y), PLAIN)[RIGHT]
 
+
+def patches_of(wall):
     squares = [[(x, y), (x + 1, y), (x, y + 1), (x + 1, y + 1)] for x, y in wall]
-    patches = [tuple(map(wall.get, square)) for square in squares if drawn.issuperset(square)]
+    contents = [tuple(map(wall.get, square)) for square in squares]
+    return [tiles for tiles in contents if None not in tiles]
+
+
+@dataclasses.dataclass
+class Case:
+    """A wall to ask the program for, and what to expect of it."""
+
+    name: str
+    _: dataclasses.KW_ONLY
+    columns: int
+    rows: int
+    has_tile: Callable | None = None  # draws a shape, where there would be a rectangle
+    chosen_edges: str = ""
+    own_molds: Sequence = ()
+    mold_limit: int = 8
+    seed: int = 1
+
+    expected_edges: str  # all that the molds have, apart from blank
+    expected_mold_count: int | None = None
+    most_repeats: int | None = None
+
+    def places(self):
+        return {(x, y) for x in range(self.columns) for y in range(self.rows)}
+
+    def openings(self):
+        return {place for place in self.places() if self.has_tile and not self.has_tile(*place)}
+
+
+def write_drawing(case, path):
+    with open(path, "w") as file:
+        for y in range(case.rows):
+            marks = ("#" if case.has_tile(x, y) else "." for x in range(case.columns))
+            print("".join(marks), file=file)
+
+
+def run_program(case):
+    """The sheet that the program prints, and what it says on standard error."""
+    if case.has_tile:
+        write_drawing(case, "shape.txt")
+        size = "--shape shape.txt"
+    else:
+        size = f"--columns {case.columns} --rows {case.rows}"
+
+    uses = " ".join("--use " + ",".join(mold) for mold in case.own_molds)
+    options = f"{size} --molds {case.mold_limit} --seed {case.seed} {case.chosen_edges} {uses}"
+    ran = subprocess.run([os.environ["PROGRAM"], *options.split()], capture_output=True)
+    assert ran.returncode == 0, ran.stderr
+    return ElementTree.fromstring(ran.stdout), ran.stderr.decode()
+
+
+def check_molds(case, molds, said):
+    """The molds are within her limit, have the expected edges, and are her own if she gave any."""
+    assert len(molds) <= case.mold_limit
+    assert case.expected_mold_count is None or len(molds) == case.expected_mold_count
+    assert {edge for mold in molds for edge in mold} - {"blank"} == set(case.expected_edges.split())
+    if case.own_molds:
+        added = [PLAIN] if "added the plain mold" in said else []
+        assert set(molds) <= {*case.own_molds, *added}
+
+
+def check_counts(case, sheet, wall):
+    """The captions give the wall's numbers of repeats and tiles, and the repeats are few enough."""
+    patches = patches_of(wall)
     repeats = len(patches) - len(set(patches))
     words = "\n".join(text.text for text in sheet.findall(SVG + "text")).replace(",", "")
     assert f"patches: {repeats} of {len(patches)} " in words
-    assert f"Cast {len(drawn)} tile" in words
-    return Checked(repeats, list(molds.values()))
+    assert f"Cast {len(wall)} tile" in words
+    assert case.most_repeats is None or repeats <= case.most_repeats
 
 
-kitchen = check(12, 8, 8, "stem stripe").molds
-check(1, 40, 3, "beads")
-many = check(9, 7, 200, "stem stripe beads ribbon").molds
-check(301, 200, 8, "stem stripe ribbon")
+def check_page(case, sheet):
+    """Everything on the sheet can be seen and read."""
+    check_nothing_is_hidden(sheet)
+    check_numbers(sheet, case.columns, case.rows)
+    check_words_are_legible(sheet)
+    check_mark_is_on_top(sheet)
 
-# A door under a row of openings, and a large wall with windows and a lone tile.
-check(9, 5, 4, "ribbon beads", lambda x, y: y > 0 and x != 4)
-check(202, 100, 8, "stem stripe", lambda x, y: (x % 50 < 30 or y % 40 < 25) if x < 200 else x - y == 201)
+
+def cast_and_set(case, sheet):
+    """The molds, and the wall that the plan makes of them, which has to be the one pictured."""
+    wall_section, mold_section, plan_section = sheet.findall(SVG + "g")
+    pictures = read_pictures(sheet)
+    molds, quantities = read_molds(mold_section, pictures)
+    assert len(pictures) == len(molds)
+    assert list(quantities.values()) == sorted(quantities.values(), reverse=True)
+
+    wall, used = follow_plan(plan_section, molds)
+    assert set(wall) == case.places() - case.openings()
+    assert shaded_places(wall_section) == shaded_places(plan_section) == case.openings()
+    assert used == quantities
+    assert wall == read_wall(wall_section, pictures)
+    return list(molds.values()), wall
+
+
+def check(case):
+    """Checks the sheet for this case, and returns its molds. A failure names the case."""
+    try:
+        sheet, said = run_program(case)
+        check_page(case, sheet)
+        molds, wall = cast_and_set(case, sheet)
+        check_molds(case, molds, said)
+        check_joints(wall)
+        check_counts(case, sheet, wall)
+    except Exception as error:
+        raise AssertionError(f"the check above failed on {case.name}") from error
+    return molds
+
+
+# Walls from selected molds. Some of those molds lay second walls below.
+usual_molds = check(Case(
+    "the usual wall",
+    columns=12, rows=8, chosen_edges="stem stripe",
+    expected_edges="stem stripe",
+))
+four_edge_molds = check(Case(
+    "the usual wall with all four edges",
+    columns=12, rows=8, chosen_edges=ALL_FOUR, seed=3,
+    expected_edges=ALL_FOUR,
+))
+many_molds = check(Case(
+    "a sheet with many rows of molds",
+    columns=9, rows=7, chosen_edges=ALL_FOUR, mold_limit=200,
+    expected_edges=ALL_FOUR,
+))
+check(Case(
+    "a single column",
+    columns=1, rows=40, chosen_edges="beads", mold_limit=3,
+    expected_edges="beads",
+))
+check(Case(
+    "a large wall",
+    columns=301, rows=200, chosen_edges="stem stripe ribbon",
+    expected_edges="stem stripe ribbon",
+))
+check(Case(
+    "a door under a row of openings",
+    columns=9, rows=5, chosen_edges="ribbon beads", mold_limit=4,
+    has_tile=lambda x, y: y > 0 and x != 4,
+    expected_edges="ribbon beads",
+))
+check(Case(
+    "a large wall with windows and a lone tile",
+    columns=202, rows=100, chosen_edges="stem stripe",
+    has_tile=lambda x, y: (x % 50 < 30 or y % 40 < 25) if x < 200 else (x, y) == (201, 0),
+    expected_edges="stem stripe",
+))
 
 # None of these may dull a wall of 40 by 24. That has up to some 15 repeats by itself, and over 400
 # with the reserve's dashes.
-for has_tile in [
-    lambda x, y: x >= 25 and (x, y) != (64, 23),  # a notch
-    lambda x, y: x >= 25 or (x, y) == (0, 0),  # a lone tile before it
-    lambda x, y: x < 40 or (x, y) == (64, 23),  # a lone tile after it
-    lambda x, y: x >= 25 or y == 3,  # a strip that joins it
-    lambda x, y: x < 40 or (x == 50 and y > 0),  # a strip on its own
-]:
-    assert check(65, 24, 8, "stem stripe", has_tile).repeats <= 20
+for feature, has_tile in {
+    "a notch": lambda x, y: x >= 25 and (x, y) != (64, 23),
+    "a lone tile before it": lambda x, y: x >= 25 or (x, y) == (0, 0),
+    "a lone tile after it": lambda x, y: x < 40 or (x, y) == (64, 23),
+    "a strip that joins it": lambda x, y: x >= 25 or y == 3,
+    "a strip on its own": lambda x, y: x < 40 or (x == 50 and y > 0),
+}.items():
+    check(Case(
+        f"a wall of 40 by 24 with {feature}",
+        columns=65, rows=24, has_tile=has_tile, chosen_edges="stem stripe",
+        expected_edges="stem stripe", most_repeats=20,
+    ))
 
 # Second walls, from the words on those sheets: as they're printed, and turned.
-check(20, 6, 8, "stem stripe", shelf=kitchen)
-check(301, 200, 8, "stem stripe", shelf=[mold[2:] + mold[:2] for mold in kitchen])
-check(30, 20, 200, "stem stripe beads ribbon", shelf=[mold[1:] + mold[:1] for mold in many])
-
-# The lone tile needs the plain mold.
-check(4, 2, 2, "stem", lambda x, y: x < 2 or (x, y) == (3, 0), [("blank", "stem", "stem", "blank")])
-
-# One socket needs it too, and one of the kitchen's eight molds makes room.
-assert len(check(20, 6, 8, "stem stripe", lambda x, y: (x, y) != (5, 4), kitchen).molds) == 8
-
-# These only lay this wall on its side, in margins as well.
-wide = check(12, 8, 8, "stem stripe beads ribbon", seed=3).molds
-check(60, 25, 8, "stem stripe beads ribbon", shelf=wide)
-check(63, 26, 8, "stem stripe beads ribbon", lambda x, y: 1 < x < 62 and y > 0, wide)
+check(Case(
+    "a second wall from the usual molds",
+    columns=20, rows=6, own_molds=usual_molds,
+    expected_edges="stem stripe",
+))
+check(Case(
+    "a large wall from the usual molds, named upside down",
+    columns=301, rows=200, own_molds=[mold[2:] + mold[:2] for mold in usual_molds],
+    expected_edges="stem stripe",
+))
+check(Case(
+    "a wall from many molds, named on their sides",
+    columns=30, rows=20, own_molds=[mold[1:] + mold[:1] for mold in many_molds], mold_limit=200,
+    expected_edges=ALL_FOUR,
+))
+check(Case(
+    "a lone tile, which needs the plain mold",
+    columns=4, rows=2, own_molds=[("blank", "stem", "stem", "blank")], mold_limit=2,
+    has_tile=lambda x, y: x < 2 or (x, y) == (3, 0),
+    expected_edges="stem",
+))
+check(Case(
+    "a socket, for which one of the usual molds makes room for the plain one",
+    columns=20, rows=6, own_molds=usual_molds,
+    has_tile=lambda x, y: (x, y) != (5, 4),
+    expected_edges="stem stripe", expected_mold_count=8,
+))
+check(Case(
+    "a wall that's only laid on its side",
+    columns=60, rows=25, own_molds=four_edge_molds,
+    expected_edges=ALL_FOUR,
+))
+check(Case(
+    "a wall that's only laid on its side, in margins",
+    columns=63, rows=26, own_molds=four_edge_molds,
+    has_tile=lambda x, y: 1 < x < 62 and y > 0,
+    expected_edges=ALL_FOUR,
+))
