@@ -112,9 +112,9 @@ Reading your command line, drawing the sheet and wording the messages are only t
   another one. That it knows the drawing by any path or link is only tested.
 
 When the program selects the molds, it's also proved that no set that it tried on your whole wall shows
-more of your edges, going by each set's least repetitive layout. It tries its whole shortlist of sets
-before it gives you a wall with none of your edges or, if you allow five molds or more, one that lacks
-any of them.
+more of your edges, going by each set's least repetitive layout. If you allow two molds or more, it
+tries its whole shortlist of sets before it gives you a wall with none of your edges. If you allow five
+or more, it does so before it gives you a wall that lacks even one.
 
 With `--use`, these are proved as well:
 - **You never have to make a mold unawares.** Each listed mold is one that you named, standing a way up
