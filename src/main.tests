@@ -286,25 +286,23 @@ test "--molds still limits a wall from her molds" with scenarios {
 test "the plain mold is added if it's needed, and she's told after the summary" with scenarios {
   with_tool(() => {
     niche = "##.#\n##..\n"
-    expect report_for("--use stem,stem,blank,blank --use beads,beads,beads,beads", shape: niche)
-        .lines()
-      == [
-        "5 tiles in a wall of 4 by 2, from 2 molds. "
-          + "Repeated two-by-two patches: 0 of 1, the fewest in 24 completed layouts.",
-        "tiles: added the plain mold, since yours completed no layout",
-        "tiles: the wall has no beads. More molds or a larger wall may make room.",
-      ]
+    bends = "--use stem,stem,blank,blank"
+    expect report_for("{bends} --use beads,beads,beads,beads", shape: niche).lines() == [
+      "5 tiles in a wall of 4 by 2, from 2 molds. "
+        + "Repeated two-by-two patches: 0 of 1, the fewest in 24 completed layouts.",
+      "tiles: added the plain mold, since yours completed no layout",
+      "tiles: the wall has no beads. More molds or a larger wall may make room.",
+    ]
 
-    said = report_for("--use stem,stem,blank,blank", shape: niche)
+    said = report_for(bends, shape: niche)
     expect said.starts_with(
       "5 tiles in a wall of 4 by 2, from 2 molds. Repeated two-by-two patches: 0 of 1,"
     )
     expect said.contains("added the plain mold")
-    expect report_for("--use stem,stem,blank,blank --use blank,blank,blank,blank", shape: niche)
-        .lines()
+    expect report_for("{bends} --use blank,blank,blank,blank", shape: niche).lines()
       == said.lines()[..1]
 
-    expect_failure("--use stem,stem,blank,blank --shape shape.txt --molds 1", CommandResult {
+    expect_failure("{bends} --shape shape.txt --molds 1", CommandResult {
       exit_code: 1,
       stderr: "tiles: the wall takes 2 molds, but --molds allows 1, counting the plain mold\n",
     })
