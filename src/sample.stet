@@ -28,16 +28,24 @@ pub fn Samples.new(grid: Grid) -> Samples {
 // apart can share a sample.
 fn pack(grid: Grid) -> Grid {
   if not grid.has_openings() or grid.tile_count() == 0 { return grid }
-  columns = packed_lines(grid.columns, x => tiles_in_column(grid, x).has(true))
-  rows = packed_lines(grid.rows, y => tiles_in_row(grid, y).has(true))
-  with_only(grid, columns, rows)
+
+  var used_columns = List.filled(grid.columns, false), used_rows = List.filled(grid.rows, false)
+  for y in 0..grid.rows {
+    for x in 0..grid.columns {
+      if not grid.has_tile(x, y) { continue }
+      used_columns[x] = true
+      used_rows[y] = true
+    }
+  }
+
+  with_only(grid, packed_lines(used_columns), packed_lines(used_rows))
 }
 
-// Of `count` rows or columns, those that have tiles, and one from each gap between them.
-fn packed_lines(count: Span, has_tiles: fn(Size) -> Bool) -> List<Size> {
+// The rows or columns that are used, and one from each gap between them.
+fn packed_lines(used: [Bool]) -> List<Size> {
   var kept = List<Size>()
-  for line in 0..count {
-    if not has_tiles(line) { continue }
+  for line, is_used in used {
+    if not is_used { continue }
     follows_gap = kept.last() is some(previous) and previous < line - 1
     if follows_gap { kept.push(line - 1) }
     kept.push(line)
